@@ -1,0 +1,112 @@
+// A corridor's stations and trip counts, and how they're read from CSV.
+import csv
+import unicode
+
+pub type Seconds = u32
+
+// The stations in order. Everywhere else, a station is its position in `names`.
+pub data Stations {
+  names: List<Text>,
+  running: List<Seconds>,  // from each station to the next, for a bus that doesn't stop
+} where names.size >= 2 and running.size == names.size - 1
+
+// Riders an hour, as `trips[from][to]`.
+pub type Trips = List<List<u32>>
+
+pub data Corridor {
+  stations: Stations,
+  trips: Trips,
+  dwell: Seconds,    // what a stop on the way adds to a ride
+  layover: Seconds,  // how long a bus stands at each terminal
+} where is_square(trips, stations.names.size)
+
+pub fn Corridor.size(self) -> Size { @stations.names.size }
+
+// Says whether a table has one cell for each ordered pair of stations.
+pub fn is_square<T>(rows: [List<T>], size: Int) -> Bool {
+  rows.size == size and rows.all(row => row.size == size)
+}
+
+pub type Mistake =
+  | too_few_stations
+  | blank_name
+  | repeated_station(Text)
+  | first_has_seconds
+  | no_seconds
+  | unknown_station(Text)
+  | repeated_pair
+  | same_station
+
+pub data BadRow { line: Size, mistake: Mistake }
+
+pub BadRow is Shown {
+  fn text(self) -> Text {
+    message: Text = match @mistake {
+      :too_few_stations => "a corridor needs at least two stations"
+      :blank_name => "the station has no name"
+      :repeated_station(name) => "{name} is listed twice"
+      :first_has_seconds => "no station comes before the first, so its seconds must be empty or 0"
+      :no_seconds => "the seconds from the station before must be at least 1"
+      :unknown_station(name) => "there is no station named \"{name}\""
+      :repeated_pair => "trips from this station to that one are already counted"
+      :same_station => "a trip can't end at the station where it starts"
+    }
+
+    "line {@line}: {message}"
+  }
+}
+
+data StationRow { station: Text, seconds: Seconds? }
+StationRow is csv.Csv
+
+data TripRow { from: Text, to: Text, trips: u32 }
+TripRow is csv.Csv
+
+// Calls `handle` with each row and its line number. A spreadsheet in Colombia saves its CSV with
+// semicolons, so the separator is guessed.
+fn each_row<Row: csv.Csv + Owned>(text: Str, handle: fn(Row, Size) fails BadRow) {
+  var reader = csv.named_reader(text, csv.guess_separator(text))
+  while reader.next() {
+    handle(reader.decode<Row>(csv.RecordOptions { trim_cells: true }), reader.line)
+  }
+}
+
+pub fn parse_stations(text: Str) -> Stations {
+  var names = List<Text>(), running = List<Seconds>(), last_line: Size = 1
+  each_row<StationRow>(text, (row, line) => {
+    seconds = row.seconds else 0
+    if unicode.trim(row.station).is_empty() { fail BadRow { line, mistake: :blank_name } }
+    if names.has(row.station) {
+      fail BadRow { line, mistake: :repeated_station(row.station) }
+    }
+
+    if names.is_empty() {
+      if seconds != 0 { fail BadRow { line, mistake: :first_has_seconds } }
+    } else {
+      if seconds == 0 { fail BadRow { line, mistake: :no_seconds } }
+      running.push(seconds)
+    }
+
+    names.push(row.station)
+    last_line = line
+  })
+
+  if names.size < 2 { fail BadRow { line: last_line, mistake: :too_few_stations } }
+  Stations { names, running }
+}
+
+// A pair of stations that has no row has no trips.
+pub fn parse_trips(text: Str, names: [Text]) -> Trips {
+  var trips = List.filled(names.size, List.filled(names.size, u32(0)))
+  var counted = Set<(Int, Int)>()
+  each_row<TripRow>(text, (row, line) => {
+    from = names.find(row.from) else fail BadRow { line, mistake: :unknown_station(row.from) }
+    to = names.find(row.to) else fail BadRow { line, mistake: :unknown_station(row.to) }
+    if from == to and row.trips > 0 { fail BadRow { line, mistake: :same_station } }
+    if counted.has((from, to)) { fail BadRow { line, mistake: :repeated_pair } }
+    counted.add((from, to))
+    trips[from][to] = row.trips
+  })
+
+  trips
+}

@@ -1,0 +1,52 @@
+const names: List<Text> = ["Héroes", "Virrey", "Alcalá"]
+
+fn stations(rows: Str) -> Stations { parse_stations("station,seconds\n{rows}") }
+fn trips(rows: Str) -> Trips { parse_trips("from,to,trips\n{rows}", names) }
+
+test "stations are read in order, with the running time to each" {
+  expect stations("Héroes,\n Virrey , 90\nAlcalá,75\n") == Stations { names, running: [90, 75] }
+  expect stations("A,0\nB,1\n").running == [1]
+}
+
+test "a spreadsheet's byte-order mark, semicolons and extra columns are accepted" {
+  text = "\u{feff}seconds;station;zone\r\n;Héroes;B\r\n90;Virrey;B\r\n75;Alcalá;B\r\n"
+  expect parse_stations(text) == Stations { names, running: [90, 75] }
+}
+
+test "a mistake in the stations is refused with its line" {
+  expect stations("A,\n") fails BadRow { line: 2, mistake: :too_few_stations }
+  expect stations("") fails BadRow { line: 1, mistake: :too_few_stations }
+  expect stations("A,\n ,5\n") fails BadRow { line: 3, mistake: :blank_name }
+  expect stations("A,\nB,5\nA,5\n") fails BadRow { line: 4, mistake: :repeated_station("A") }
+  expect stations("A,5\nB,\n") fails BadRow { line: 2, mistake: :first_has_seconds }
+  expect stations("A,\nB,{each("", "0")}\n") fails BadRow { line: 3, mistake: :no_seconds }
+}
+
+test "each direction has its own count, and a pair with no row has none" {
+  expect trips("Héroes,Alcalá,40\nAlcalá,Héroes,7\nVirrey,Virrey,0\n")
+    == [[0, 0, 40], [0, 0, 0], [7, 0, 0]]
+}
+
+test "a mistake in the trips is refused with its line" {
+  expect trips("Héroes,Suba,4\n") fails BadRow { line: 2, mistake: :unknown_station("Suba") }
+  expect trips("Suba,Héroes,4\n") fails BadRow { line: 2, mistake: :unknown_station("Suba") }
+  expect trips("Virrey,Virrey,4\n") fails BadRow { line: 2, mistake: :same_station }
+  expect trips("Héroes,Virrey,0\nHéroes,Virrey,4\n") fails BadRow {
+    line: 3,
+    mistake: :repeated_pair,
+  }
+}
+
+// In Colombia, 1.000 is a thousand, so it mustn't be read as one.
+test "a count that isn't a plain whole number is refused" {
+  count = each("", "-1", "2.5", "1.000", "many", "4294967296")
+  expect trips("Héroes,Virrey,{count}\n") fails csv.RecordError { line: 2, .. }
+}
+
+test "damaged input is read or refused, and doesn't panic" (position: u8, new_byte: u8?) {
+  var input = copy "station,seconds,from,to,trips\nA,,A,B,3\n\"B\",60,B,A,4\n".bytes
+  index = Int(position) % input.size
+  if new_byte is some(byte) { input[index] = byte } else { input.truncate(index) }
+  text = input.utf8_lossy()
+  _ = parse_trips(text, parse_stations(text).names) catch _ { return }
+}
