@@ -1,0 +1,67 @@
+// Where each service stops, and how many buses it has. The old rule and the search both propose
+// services, and only those that pass the check here become a Plan.
+
+pub type Buses = u32
+
+// `stops` says, for each station, whether the service stops there.
+pub data Service { stops: List<Bool>, buses: Buses }
+
+// The first service is the local, and the others are the expresses.
+pub type Plan {
+  pub readonly services: List<Service>,
+  pub readonly station_count: Size,
+  pub readonly fleet: Buses,
+}
+  claim every service in @services { runs_end_to_end(service, @station_count) }
+
+  // The buses assigned add up exactly to the fleet.
+  claim @services.sum(service => Int(service.buses)) == @fleet
+
+  // Every trip remains possible on at least one service.
+  claim connects_all(@services, @station_count)
+
+spec fn runs_end_to_end(service: Service, station_count: Int) -> Bool {
+  service.stops.size == station_count
+    and service.stops.first() == true
+    and service.stops.last() == true
+}
+
+spec fn connects_all(services: [Service], station_count: Int) -> Bool {
+  every from in 0..station_count {
+    every to in 0..station_count {
+      any service in services {
+        service.buses >= 1 and service.stops.get(from) == true and service.stops.get(to) == true
+      }
+    }
+  }
+}
+
+pub fn Plan.checked(take services: List<Service>, station_count: Size, fleet: Buses) -> Plan? {
+  claim if result is some(plan) {
+    plan.services == old services and plan.station_count == station_count and plan.fleet == fleet
+  }
+
+  // Nothing that keeps the rules is refused.
+  claim (result is not none)
+    == old ((every service in services { runs_end_to_end(service, station_count) })
+      and services.sum(service => Int(service.buses)) == fleet
+      and connects_all(services, station_count))
+
+  if not services.all(service => service.spans(station_count)) { return none }
+  if services.sum(service => Int(service.buses)) != fleet { return none }
+  for from in 0..station_count {
+    for to in 0..station_count {
+      if not services.any(service => service.carries(from, to)) { return none }
+    }
+  }
+
+  Plan { services, station_count, fleet }
+}
+
+fn Service.spans(self, station_count: Size) -> Bool {
+  @stops.size == station_count and station_count > 0 and @stops[0] and @stops[station_count - 1]
+}
+
+fn Service.carries(self, from: Size, to: Size) -> Bool {
+  @buses > 0 and @stops[from] and @stops[to]
+}

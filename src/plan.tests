@@ -1,0 +1,27 @@
+import ./samples { service }
+
+fn is_plan(services: [Service], fleet: Buses) -> Bool {
+  Plan.checked(services, 4, fleet) is not none
+}
+
+test "the buses have to add up exactly to the fleet" {
+  fleet = each(u32(4), 5, 6)
+  expect is_plan([service("xxxx", 3), service("x..x", 2)], fleet) == (fleet == 5)
+}
+
+test "an express may have no buses" { expect is_plan([service("xxxx", 5), service("x..x", 0)], 5) }
+
+test "a stop on a service with no buses connects nothing" {
+  expect not is_plan([service("xxxx", 0), service("xx.x", 5)], 5)
+}
+
+test "serving every station isn't enough, since one bus has to stop at both ends of a trip" {
+  expect not is_plan([service("xx.x", 2), service("x.xx", 3)], 5)
+}
+
+test "a service has to run from terminal to terminal" {
+  pattern = each(".xxx", "xxx.", "xxx", "xxxxx", "")
+  expect not is_plan([service("xxxx", 3), service(pattern, 2)], 5)
+}
+
+test "there is no plan without a service" { expect not is_plan([], 0) }
