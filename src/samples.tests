@@ -1,4 +1,5 @@
 // Helpers that the tests share.
+import ./corridor { Corridor, Stations, Trips }
 import ./plan { Buses, Plan, Service }
 
 // In a pattern such as "x.x", an x is a stop.
@@ -9,4 +10,17 @@ pub fn service(pattern: Str, buses: Buses) -> Service {
 pub fn plan_of(services: [Service]) -> Plan {
   fleet = Buses(services.sum(one => Int(one.buses)))
   Plan.checked(services, services[0].stops.size, fleet) else panic("the sample isn't a plan")
+}
+
+// A local's round trip takes 1,000 s here, and a nonstop bus's takes 800 s.
+pub fn four_stations(trips: Trips) -> Corridor {
+  stations = Stations { names: ["A", "B", "C", "D"], running: [100, 100, 100] }
+  Corridor { stations, trips, dwell: 50, layover: 100 }
+}
+
+// Returns the table for these (from, to, riders).
+pub fn trips_of(station_count: Size, counts: [(Int, Int, Int)]) -> Trips {
+  var trips = List.filled(station_count, List.filled(station_count, u32(0)))
+  for (from, to, riders) in counts { trips[from][to] = u32(riders) }
+  trips
 }

@@ -1,0 +1,90 @@
+// What the old module says about plans. Nothing is proved about Python, so its answers are checked
+// here on their way in.
+import ./corridor { Corridor, Trips, is_square }
+import ./old_module { Express, Milliseconds, OldModule, Road, Times }
+import ./plan { Buses, Plan }
+
+pub table WrongAnswer | message: Str {
+  old_plan            | "the old module's plan strands riders or doesn't match the fleet"
+  times               | "the old module didn't give one time for each journey"
+}
+
+// Returns the plan that gives expresses the busiest stations.
+pub fn old_plan(corridor: Corridor, fleet: Buses, expresses: [Express]) -> Plan {
+  claim if succeeds {
+    result.fleet == fleet
+      and result.station_count == corridor.size()
+      and last OldModule.busiest_stations_plan returned services
+      and result.services == services
+  }
+
+  services = OldModule.busiest_stations_plan(corridor.trips, fleet, expresses)
+  Plan.checked(services, corridor.size(), fleet) else fail WrongAnswer.old_plan
+}
+
+// A plan with its journeys' times. Only `Estimate.of` makes one, so a plan can't be paired with
+// another plan's times.
+pub type Estimate { pub readonly plan: Plan, pub readonly times: Times }
+  claim is_square(@times, @plan.station_count)
+
+pub fn Estimate.of(corridor: Corridor, plan: Plan) -> Estimate {
+  require plan.station_count == corridor.size()
+
+  // The times are the old estimator's, for this plan on this corridor.
+  claim before OldModule.journey_times(road, services) {
+    road.running == corridor.stations.running
+      and road.dwell == corridor.dwell
+      and road.layover == corridor.layover
+      and services == plan.services
+  }
+
+  claim if succeeds {
+    result.plan == plan and last OldModule.journey_times returned times and result.times == times
+  }
+
+  times = OldModule.journey_times(road_of(corridor), plan.services)
+  if not is_square(times, plan.station_count) { fail WrongAnswer.times }
+  Estimate { plan, times }
+}
+
+fn road_of(corridor: Corridor) -> Road {
+  Road { running: corridor.stations.running, dwell: corridor.dwell, layover: corridor.layover }
+}
+
+// Every journey's time, once for each of its riders.
+pub spec fn passenger_time(trips: Trips, times: Times) -> Int {
+  range_list(0, trips.size).sum(from => time_from(trips[from], times.get(from) else []))
+}
+
+spec fn time_from(trips: [u32], times: [Int]) -> Int {
+  range_list(0, trips.size).sum(to => Int(trips[to]) * (times.get(to) else 0))
+}
+
+// Returns the milliseconds that an hour's riders spend waiting and riding.
+pub fn Estimate.total(self, trips: Trips) -> i128 {
+  require is_square(trips, @plan.station_count)
+  claim result == passenger_time(trips, @times)
+
+  var total: i128 = 0
+  for from, row in trips {
+    invariant total == range_list(0, from).sum(at => time_from(trips[at], @times.get(at) else []))
+
+    total += total_from(row, @times[from])
+  }
+
+  total
+}
+
+fn total_from(trips: [u32], times: [Milliseconds]) -> i128 {
+  require trips.size == times.size
+  claim result == time_from(trips, times)
+
+  var total: i128 = 0
+  for to, riders in trips {
+    invariant total == range_list(0, to).sum(at => Int(trips[at]) * (times.get(at) else 0))
+
+    total += i128(riders) * times[to]
+  }
+
+  total
+}

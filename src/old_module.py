@@ -1,0 +1,24 @@
+"""Answers the port in old_module.stet, by converting to and from the old module's types."""
+
+import express_plan
+from stet import Service
+
+
+def busiest_stations_plan(trips, fleet, expresses):
+    wanted = [(express.stop_count, express.buses) for express in expresses]
+    return [Service(stops, buses) for stops, buses in express_plan.busiest_stations_plan(trips, fleet, wanted)]
+
+
+def journey_times(road, services):
+    times = express_plan.journey_times(_road(road), _plan(services))
+    # Exact halves of a millisecond are common. Rounding from just past the half sends them all up,
+    # so that the last bit of a float doesn't turn an unchanged journey into a gain or a loss.
+    return [[int(seconds * 1000 + 0.500001) for seconds in row] for row in times]
+
+
+def _road(road):
+    return express_plan.Road(road.running, road.dwell, road.layover)
+
+
+def _plan(services):
+    return [express_plan.Service(service.stops, service.buses) for service in services]

@@ -1,0 +1,18 @@
+// The calls to the planners' old module, legacy/express_plan.py. old_module.py answers the port.
+import ./corridor { Seconds, Trips }
+import ./plan { Buses, Service }
+
+pub type Milliseconds = Int where it >= 0
+
+// The average wait plus the average ride, as `times[from][to]`.
+pub type Times = List<List<Milliseconds>>
+
+pub data Road { running: List<Seconds>, dwell: Seconds, layover: Seconds }
+
+// What the planner tells the old rule about an express.
+pub data Express { stop_count: Size, buses: Buses }
+
+pub port OldModule {
+  busiest_stations_plan(trips: Trips, fleet: Buses, expresses: [Express]) readonly -> List<Service>
+  journey_times(road: Road, services: [Service]) readonly -> Times
+}
