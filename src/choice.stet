@@ -1,0 +1,91 @@
+// The rules for adopting a plan. The search may propose anything, since only a Choice decides.
+import ./corridor { Corridor, Seconds }
+import ./estimate { Estimate, passenger_time }
+import ./old_module { Times }
+import ./plan { Plan }
+
+// The best plan so far that keeps the rules. It starts as the old plan.
+pub type Choice {
+  pub readonly corridor: Corridor,
+  pub readonly limit: Seconds,
+  pub readonly baseline: Estimate,  // the old plan
+  pub readonly adopted: Estimate,
+}
+  claim @baseline.plan.station_count == @corridor.size()
+  claim @adopted.plan.station_count == @corridor.size()
+  claim @adopted.plan.fleet == @baseline.plan.fleet
+
+  // No journey worsens beyond the planner's limit.
+  claim is_within_limit(@baseline.times, @adopted.times, @limit)
+
+  // A plan with more total passenger time is never adopted. Nor are riders made to learn new stops
+  // for nothing.
+  claim @adopted == @baseline
+    or passenger_time(@corridor.trips, @adopted.times)
+      < passenger_time(@corridor.trips, @baseline.times)
+
+spec fn is_within_limit(before: Times, after: Times, limit: Int) -> Bool {
+  every from in 0..before.size {
+    every to in 0..before[from].size {
+      after.get(from) is some(row)
+        and row.get(to) is some(time)
+        and time <= before[from][to] + 1000 * limit
+    }
+  }
+}
+
+// How good a plan is, in milliseconds. Lower is better, and `excess` counts first.
+pub data Score {
+  excess: i128,  // how far journeys go beyond the limit, added up
+  total: i128,   // passenger time
+}
+
+pub fn Choice.new(corridor: Corridor, old_plan: Plan, limit: Seconds) -> Choice {
+  require old_plan.station_count == corridor.size()
+  claim if succeeds {
+    result.corridor == corridor
+      and result.limit == limit
+      and result.baseline.plan == old_plan
+      and result.adopted == result.baseline
+  }
+
+  baseline = Estimate.of(corridor, old_plan)
+  Choice { corridor, limit, baseline, adopted: baseline }
+}
+
+// Adopts the candidate if it's within the limit and better than the best so far.
+pub fn Choice.consider(edit self, take candidate: Estimate) -> Score {
+  require candidate.plan.station_count == @corridor.size()
+  require candidate.plan.fleet == @baseline.plan.fleet
+  claim identical(self, Choice { ..old self, adopted: @adopted })
+  claim @adopted
+    == old (if is_within_limit(@baseline.times, candidate.times, @limit)
+        and passenger_time(@corridor.trips, candidate.times)
+          < passenger_time(@corridor.trips, @adopted.times) {
+            candidate
+          } else {
+            @adopted
+          })
+
+  score = Score {
+    excess: excess(@baseline, candidate, @limit),
+    total: candidate.total(@corridor.trips),
+  }
+
+  if score.excess == 0 and score.total < @adopted.total(@corridor.trips) { @adopted = candidate }
+  score
+}
+
+fn excess(before: Estimate, after: Estimate, limit: Seconds) -> i128 {
+  require before.plan.station_count == after.plan.station_count
+  claim (result == 0) == is_within_limit(before.times, after.times, limit)
+
+  var total: i128 = 0
+  for from, row in before.times {
+    for to, time in row {
+      total += max(i128(after.times[from][to]) - time - 1000 * i128(limit), 0)
+    }
+  }
+
+  total
+}
