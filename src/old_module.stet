@@ -12,6 +12,19 @@ pub data Road { running: List<Seconds>, dwell: Seconds, layover: Seconds }
 // What the planner tells the old rule about an express.
 pub data Express { stop_count: Size, buses: Buses }
 
+pub Express is Shown {
+  fn text(self) -> Text { "{@stop_count}:{@buses}" }
+}
+
+pub Express is FromText {
+  misfit = "must be two whole numbers, such as 7:30"
+
+  fn read(text: Str) -> Express? {
+    (stops, some(buses)) = text.cut(':') else return none
+    Express { stop_count: try Size.of(try stops.to_int()), buses: try Buses.of(try buses.to_int()) }
+  }
+}
+
 pub port OldModule {
   busiest_stations_plan(trips: Trips, fleet: Buses, expresses: [Express]) readonly -> List<Service>
   journey_times(road: Road, services: [Service]) readonly -> Times

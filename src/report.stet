@@ -1,0 +1,69 @@
+// The report that the planner reads.
+import unicode { Align }
+import ./choice { Choice }
+import ./plan { Service }
+
+pub fn render(choice: Choice) -> Text { [summary(choice), patterns(choice)].join("\n") }
+
+fn summary(choice: Choice) -> Text {
+  before = choice.baseline.total(choice.corridor.trips)
+  after = choice.adopted.total(choice.corridor.trips)
+  if choice.adopted == choice.baseline {
+    return "The old plan stays: no plan was found that saves time within the limit.\n"
+      + "An hour's riders spend {hours(before)} hours waiting and riding.\n"
+  }
+
+  percent = tenths(100 * (before - after), before)
+  "A new plan is adopted. It saves an hour's riders {hours(before - after)} hours ({percent}%).\n"
+    + "They spend {hours(after)} hours waiting and riding, against {hours(before)} before.\n"
+}
+
+fn patterns(choice: Choice) -> Text {
+  var heading: List<Text> = [""], services = List<Service>()
+  for (age, estimate) in [("Old", choice.baseline), ("New", choice.adopted)] {
+    for number, service in estimate.plan.services {
+      heading.push("{age} {service_name(number)}")
+      services.push(service)
+    }
+
+    if choice.adopted == choice.baseline { break }
+  }
+
+  var rows: List<List<Text>> = [heading, row("Buses", services.map(service => "{service.buses}"))]
+  for station, name in choice.corridor.stations.names {
+    rows.push(row(name, services.map(service => stop_mark(service, station))))
+  }
+
+  section("Stopping patterns", rows, text_columns: 1)
+}
+
+fn service_name(number: Size) -> Text {
+  if number == 0 { "local" } else { "express {number}" }
+}
+
+fn stop_mark(service: Service, station: Size) -> Text {
+  if service.buses > 0 and service.stops[station] { "stop" } else { "-" }
+}
+
+fn row(label: Str, cells: [Text]) -> List<Text> {
+  var whole: List<Text> = [label]
+  whole.extend(cells)
+  whole
+}
+
+// Returns a title over a table whose first columns are aligned left, and the others right.
+fn section(title: Str, rows: [List<Text>], text_columns: Size) -> Text {
+  alignments =
+    List.filled_by(rows[0].size, at => if at < text_columns { Align.left } else { :right })
+  "{title}\n{unicode.format_table(rows, alignments)}"
+}
+
+fn hours(milliseconds: i128) -> Text { tenths(milliseconds, 3_600_000) }
+
+// Returns amount / unit with one decimal place.
+fn tenths(amount: i128, unit: i128) -> Text {
+  require amount >= 0 and unit > 0
+
+  rounded = (amount * 20 + unit) / (unit * 2)
+  "{rounded / 10}.{rounded % 10}"
+}
