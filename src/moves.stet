@@ -1,0 +1,78 @@
+// The small changes that the search makes to a plan's services. The local's stops never change, and
+// nor do the terminals.
+import ./plan { Buses, Service }
+
+pub type Move =
+  | toggle(express: Size, station: Size)  // add a stop, or drop it
+  // stop at one of two stations in place of the other
+  | trade(express: Size, one: Size, other: Size)
+  | give(from: Size, to: Size, count: Buses)  // move buses between services
+
+// Returns each way to add a stop, to drop one or to move buses. Buses move in powers of two, so
+// that a large fleet is shared out in a few steps.
+pub fn simple_moves(service_count: Size, station_count: Size, fleet: Buses) -> List<Move> {
+  var moves = List<Move>()
+  for express in 1..service_count {
+    for station in 1..station_count - 1 { moves.push(:toggle(express, station)) }
+  }
+
+  for from in 0..service_count {
+    for to in 0..service_count {
+      var count = 1
+      while from != to and count <= fleet {
+        moves.push(:give(from, to, Buses(count)))
+        count *= 2
+      }
+    }
+  }
+
+  moves
+}
+
+pub fn trades(service_count: Size, station_count: Size) -> List<Move> {
+  var moves = List<Move>()
+  for express in 1..service_count {
+    for one in 1..station_count - 1 {
+      for other in one + 1..station_count - 1 { moves.push(:trade(express, one, other)) }
+    }
+  }
+
+  moves
+}
+
+// Returns the services after this move, or none if it doesn't apply to them.
+pub fn Move.applied_to(self, take services: List<Service>) -> List<Service>? {
+  match self {
+    :toggle(express, station) => {
+      edit stops = services[express].stops
+      stops[station] = not stops[station]
+    }
+    :trade(express, one, other) => {
+      edit stops = services[express].stops
+      if stops[one] == stops[other] { return none }
+      stops.swap(one, other)
+    }
+    :give(from, to, count) => {
+      if services[from].buses < count { return none }
+      services[from].buses -= count
+      services[to].buses += count
+    }
+  }
+
+  services
+}
+
+// Returns the same buses in a standard form. Services with the same stops become the first of them,
+// so an express that stops everywhere is reported as more local buses. A service with no buses gets
+// the local's stops, so plans that riders can't tell apart are estimated just once.
+pub fn tidied(take services: List<Service>) -> List<Service> {
+  for later in 1..services.size {
+    first = services.find_where(service => service.stops == services[later].stops)
+      else panic("a service has its own stops")
+    buses = replace(edit services[later].buses, 0)
+    services[first].buses += buses
+    if services[later].buses == 0 { services[later].stops = copy services[0].stops }
+  }
+
+  services
+}

@@ -1,0 +1,35 @@
+import ./samples { service }
+
+fn sample() -> List<Service> { [service("xxxxx", 5), service("xx..x", 2)] }
+
+test "a stop is added, dropped or traded" {
+  expect Move.toggle(1, 2).applied_to(sample()) == [service("xxxxx", 5), service("xxx.x", 2)]
+  expect Move.toggle(1, 1).applied_to(sample()) == [service("xxxxx", 5), service("x...x", 2)]
+  expect Move.trade(1, 1, 3).applied_to(sample()) == [service("xxxxx", 5), service("x..xx", 2)]
+  expect Move.trade(1, 2, 3).applied_to(sample()) is none
+}
+
+test "a service can give only the buses that it has" {
+  expect Move.give(1, 0, 2).applied_to(sample()) == [service("xxxxx", 7), service("xx..x", 0)]
+  expect Move.give(1, 0, 4).applied_to(sample()) is none
+}
+
+test "services with the same stops are merged, and one with no buses loses its pattern" {
+  expect tidied([service("xxxx", 1), service("xxxx", 2), service("x..x", 4), service("x..x", 8)])
+    == [service("xxxx", 3), service("xxxx", 0), service("x..x", 12), service("xxxx", 0)]
+  expect tidied([service("xxxx", 1), service("x..x", 0), service("x..x", 4)])
+    == [service("xxxx", 1), service("xxxx", 0), service("x..x", 4)]
+}
+
+test "moves keep the fleet, the local's stops and the terminals" (picks: List<u8>) {
+  moves = simple_moves(3, 5, 9) + trades(3, 5)
+  var services = sample() + [service("x.x.x", 2)]
+  for pick in picks {
+    services = moves[pick % moves.size].applied_to(services) else continue
+    for form in [services, tidied(services)] {
+      expect form.sum(one => Int(one.buses)) == 9
+      expect form[0].stops.all(stops => stops)
+      expect form.all(one => one.stops[0] and one.stops[4])
+    }
+  }
+}
