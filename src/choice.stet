@@ -40,6 +40,8 @@ pub data Score {
   total: i128,   // passenger time
 }
 
+pub fn Score.beats(self, other: Score) -> Bool { (@excess, @total) < (other.excess, other.total) }
+
 pub fn Choice.new(corridor: Corridor, old_plan: Plan, limit: Seconds) -> Choice {
   require old_plan.station_count == corridor.size()
   claim if succeeds {

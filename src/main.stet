@@ -8,6 +8,7 @@ import ./estimate { old_plan }
 import ./old_module { Express }
 import ./plan { Buses }
 import ./report
+import ./search
 
 // Chooses where a corridor's express buses stop, and how to share its fleet, by riders' total time.
 data Options {
@@ -18,6 +19,7 @@ data Options {
   limit: Seconds,          // the most that any journey may get longer
   dwell: Seconds = 45,     // what a stop on the way adds to a ride
   layover: Seconds = 180,  // how long a bus stands at each terminal
+  restarts: u32 = 100,     // how many times to shake the best plan and search again
 }
   where expresses.sum(express => Int(express.buses)) < fleet,
     "the expresses leave no bus for the local"
@@ -66,16 +68,24 @@ fn check_stop_counts(expresses: [Express], station_count: Size) {
   }
 }
 
-fn choose_and_report(corridor: Corridor, options: Options) -> Text {
+fn choose(corridor: Corridor, options: Options) -> Choice {
+  // A Choice keeps its rules for its own fleet, limit and old plan, so those must be the planner's.
+  claim if succeeds {
+    result.corridor == corridor
+      and result.limit == options.limit
+      and result.adopted.plan.fleet == options.fleet
+      and last old_plan returned plan
+      and result.baseline.plan == plan
+  }
+
   baseline = old_plan(corridor, options.fleet, options.expresses)
-  choice = Choice.new(corridor, baseline, options.limit)
-  report.render(choice)
+  search.improve(Choice.new(corridor, baseline, options.limit), options.restarts)
 }
 
 fn run(options: Options) {
   corridor = read_corridor(options)
   check_stop_counts(options.expresses, corridor.size())
-  text = choose_and_report(corridor, options) catch e {
+  text = report.render(choose(corridor, options)) catch e {
     fail Failure { exit_code: 1, message: e.message }
   }
 

@@ -1,4 +1,5 @@
 // Helpers that the tests share.
+import random
 import ./corridor { Corridor, Stations, Trips }
 import ./plan { Buses, Plan, Service }
 
@@ -23,4 +24,22 @@ pub fn trips_of(station_count: Size, counts: [(Int, Int, Int)]) -> Trips {
   var trips = List.filled(station_count, List.filled(station_count, u32(0)))
   for (from, to, riders) in counts { trips[from][to] = u32(riders) }
   trips
+}
+
+// Returns a corridor with a few busy stations among quiet ones.
+pub fn random_corridor(seed: u64, size: Size) -> Corridor {
+  var rng = random.new(seed)
+  names = List.filled_by(size, station => "S{station}")
+  running = List.filled_by(size - 1, _ => u32(rng.between(40, 120)))
+  weights = List.filled_by(size, _ => rng.below(4).pow(3))
+  var trips = trips_of(size, [])
+  for from in 0..size {
+    for to in 0..size {
+      if from != to {
+        trips[from][to] = u32(rng.below(weights[from] * weights[to] + 3))
+      }
+    }
+  }
+
+  Corridor { stations: Stations { names, running }, trips, dwell: 60, layover: 120 }
 }

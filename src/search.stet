@@ -1,0 +1,88 @@
+// Looks for a better plan by iterated local search. It makes moves while they help, then shakes the
+// best plan with a few random moves, and starts again from there. It may pass through plans that
+// break the limit, since the Choice won't adopt those.
+import random
+import ./choice { Choice, Score }
+import ./estimate { Estimate }
+import ./moves { Move, simple_moves, tidied, trades }
+import ./plan { Plan, Service }
+
+// The seed is fixed, so that the same input always gives the same plan.
+const seed = 1
+
+type Search {
+  choice: Choice,
+  scores: Map<List<Service>, Score>,  // of each plan that has been estimated
+  rng: random.Rng,
+}
+
+// Where the search stands.
+data Position { services: List<Service>, score: Score }
+
+pub fn improve(take choice: Choice, restarts: Size) -> Choice {
+  require choice.adopted.plan.services.size >= 2
+
+  // The search changes only what's adopted, and times every plan on the same corridor.
+  claim if succeeds { has_same_terms(result, old choice) }
+  claim before Estimate.of(corridor, _) { corridor == (old choice).corridor }
+
+  start = copy choice.adopted.plan
+  simple = simple_moves(start.services.size, start.station_count, start.fleet)
+  every_move = simple + trades(start.services.size, start.station_count)
+  var search = Search { choice, scores: Map(), rng: random.new(seed) }
+  var best = search.visit(start.services) else panic("tidying a plan leaves a plan")
+  best = search.descend(search.descend(best, simple), every_move)
+
+  for _ in 0..restarts {
+    found = search.descend(search.shake(best, simple), simple)
+
+    // There are many more trades than simple moves, so they're only tried on a new best plan.
+    if found.score.beats(best.score) { best = search.descend(found, every_move) }
+  }
+
+  take search.choice
+}
+
+spec fn has_same_terms(one: Choice, other: Choice) -> Bool {
+  one.corridor == other.corridor and one.limit == other.limit and one.baseline == other.baseline
+}
+
+// Offers these services to the Choice. Returns none if they'd leave a trip impossible.
+fn Search.visit(edit self, take services: List<Service>) -> Position? {
+  tidy = tidied(services)
+  if @scores.get(tidy) is some(score) { return Position { services, score } }
+
+  plan = try Plan.checked(tidy, @choice.corridor.size(), @choice.baseline.plan.fleet)
+  score = @choice.consider(Estimate.of(@choice.corridor, plan))
+  @scores[tidy] = score
+  Position { services, score }
+}
+
+fn Search.step(edit self, from: Position, move: Move) -> Position? {
+  @visit(try move.applied_to(from.services))
+}
+
+// Makes each move that helps, in a random order, until none does.
+fn Search.descend(edit self, take position: Position, take moves: List<Move>) -> Position {
+  loop {
+    before = position.score
+    @rng.shuffle(edit moves)
+    for move in moves {
+      if @step(position, move) is some(next) and next.score.beats(position.score) {
+        position = next
+      }
+    }
+
+    if position.score == before { return position }
+  }
+}
+
+// Makes some random moves, whether or not they help.
+fn Search.shake(edit self, take position: Position, moves: [Move]) -> Position {
+  for _ in 0..@rng.between(2, moves.size) {
+    move = moves[@rng.below(moves.size)]
+    if @step(position, move) is some(next) { position = next }
+  }
+
+  position
+}

@@ -1,0 +1,99 @@
+import ./corridor { Corridor, Seconds }
+import ./estimate { old_plan }
+import ./old_module { Express, OldModule, Road, Times }
+import ./samples { four_stations, plan_of, random_corridor, service, trips_of }
+
+fn improved(corridor: Corridor, services: [Service], limit: Seconds) -> List<Service> {
+  copy improve(Choice.new(corridor, plan_of(services), limit), 20).adopted.plan.services
+}
+
+test "an express that nobody rides gives its buses to the local" {
+  corridor = four_stations(trips_of(4, [(1, 2, 100)]))
+  expect improved(corridor, [service("xxxx", 5), service("x..x", 5)], 600)
+    == [service("xxxx", 10), service("xxxx", 0)]
+}
+
+test "the local keeps a bus even when nobody was counted who needs it" {
+  corridor = four_stations(trips_of(4, [(0, 3, 100)]))
+  expect improved(corridor, [service("xxxx", 5), service("xx.x", 5)], 100_000)
+    == [service("xxxx", 1), service("x..x", 9)]
+}
+
+// The local's wait is 100 s with five buses, 125 s with four and 167 s with three.
+test "the limit decides how many buses the local can lose" {
+  corridor = four_stations(trips_of(4, [(0, 3, 100)]))
+  (limit, local) = each((u32(24), u32(5)), (25, 4), (66, 4), (67, 3))
+  expect improved(corridor, [service("xxxx", 5), service("x..x", 5)], limit)
+    == [service("xxxx", local), service("x..x", 10 - local)]
+}
+
+test "with no riders, the old plan stays" {
+  services = [service("xxxx", 5), service("x..x", 5)]
+  expect improved(four_stations(trips_of(4, [])), services, 600) == services
+}
+
+// What follows asks the old module directly, and uses none of the program's checks or totals.
+fn times_of(corridor: Corridor, services: [Service]) -> Times {
+  road = Road {
+    running: corridor.stations.running,
+    dwell: corridor.dwell,
+    layover: corridor.layover,
+  }
+
+  OldModule.journey_times(road, services)
+}
+
+// Returns the passenger time, or none if a journey worsens beyond the limit.
+fn cost(corridor: Corridor, before: Times, services: [Service], limit: Int) -> Int? {
+  var total = 0
+  for from, row in times_of(corridor, services) {
+    for to, time in row {
+      if time - before[from][to] > limit * 1000 { return none }
+      total += time * corridor.trips[from][to]
+    }
+  }
+
+  total
+}
+
+test "on a small corridor, it finds the best of all plans with one express" {
+  corridor = random_corridor(u64(each(0..8)), 7)
+  limit = each(u32(0), 30, 90, 600)
+  baseline = old_plan(corridor, 30, [Express { stop_count: 4, buses: 10 }])
+  before = times_of(corridor, baseline.services)
+  var costs = List<Int>()
+  for mask in 0..32 {
+    middle = List.filled_by(5, bit => if ((mask >> bit) & 1) == 1 { "x" } else { "." }).join("")
+    for buses in 0..30 {
+      services = [service("xxxxxxx", u32(30 - buses)), service("x{middle}x", u32(buses))]
+      if cost(corridor, before, services, limit) is some(total) { costs.push(total) }
+    }
+  }
+
+  found = improve(Choice.new(corridor, baseline, limit), 100).adopted.plan.services
+  expect cost(corridor, before, found, limit) == costs.min()
+}
+
+type StationCount = Int where 2 <= it <= 6
+type Expresses = List<(u8, u8)> where 1 <= it.size <= 3
+
+test "the adopted plan keeps the rules" (
+  corridor_seed: u64,
+  size: StationCount,
+  wanted: Expresses,
+  local_buses: u8,
+  limit: u8,
+) {
+  corridor = random_corridor(corridor_seed, size)
+  expresses = wanted.map(((stops, buses)) => Express { stop_count: 2 + stops % (size - 1), buses })
+  fleet = u32(1 + Int(local_buses) + expresses.sum(express => Int(express.buses)))
+  baseline = old_plan(corridor, fleet, expresses)
+  found = improve(Choice.new(corridor, baseline, limit), 1).adopted.plan.services
+  expect found.sum(one => Int(one.buses)) == fleet
+
+  // The estimator raises an error for a trip that has no service.
+  before = times_of(corridor, baseline.services)
+  expect cost(corridor, before, found, limit) is some(total)
+    and cost(corridor, before, baseline.services, 0) is some(old_total)
+    and total <= old_total
+}
