@@ -69,6 +69,12 @@ def segment_loads(road, trips, plan):
     return loads
 
 
+def buses_an_hour(road, plan):
+    """Returns how many of each service's buses pass a station in an hour, each way."""
+    frequencies = {timetable.number: timetable.frequency for timetable in _timetables(road, plan)}
+    return [3600 * frequencies.get(number, 0.0) for number in range(len(plan))]
+
+
 def _timetables(road, plan):
     """Returns a Timetable for each service that has buses."""
     timetables = []

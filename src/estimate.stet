@@ -1,12 +1,13 @@
 // What the old module says about plans. Nothing is proved about Python, so its answers are checked
 // here on their way in.
 import ./corridor { Corridor, Trips, is_square }
-import ./old_module { Express, Milliseconds, OldModule, Road, Times }
+import ./old_module { Express, Loads, Milliseconds, OldModule, Road, Times }
 import ./plan { Buses, Plan }
 
 pub table WrongAnswer | message: Str {
   old_plan            | "the old module's plan strands riders or doesn't match the fleet"
   times               | "the old module didn't give one time for each journey"
+  loads               | "the old module's loads don't add up to the trips"
 }
 
 // Returns the plan that gives expresses the busiest stations.
@@ -45,6 +46,38 @@ pub fn Estimate.of(corridor: Corridor, plan: Plan) -> Estimate {
   times = OldModule.journey_times(road_of(corridor), plan.services)
   if not is_square(times, plan.station_count) { fail WrongAnswer.times }
   Estimate { plan, times }
+}
+
+// Returns each service's loads, once it has checked that they account for every rider.
+pub fn segment_loads(corridor: Corridor, plan: Plan) -> List<Loads> {
+  loads = OldModule.segment_loads(road_of(corridor), corridor.trips, plan.services)
+  segments = corridor.size() - 1
+  if loads.size != plan.services.size
+      or loads.any(one => one.outbound.size != segments or one.inbound.size != segments) {
+    fail WrongAnswer.loads
+  }
+
+  for segment in 0..segments {
+    var outbound = 0, inbound = 0
+    for behind in 0..=segment {
+      for ahead in segment + 1..corridor.size() {
+        outbound += corridor.trips[behind][ahead]
+        inbound += corridor.trips[ahead][behind]
+      }
+    }
+
+    if not adds_up(loads.map(one => one.outbound[segment]), outbound)
+        or not adds_up(loads.map(one => one.inbound[segment]), inbound) {
+      fail WrongAnswer.loads
+    }
+  }
+
+  loads
+}
+
+// The shares are floats, so their sum may be off in its last few digits.
+fn adds_up(shares: [F64], riders: Int) -> Bool {
+  (shares.sum() - F64(riders)).abs() <= 1e-9 * F64(riders)
 }
 
 fn road_of(corridor: Corridor) -> Road {

@@ -31,3 +31,24 @@ test "times that leave out a journey are refused" {
   OldModule.journey_times.answer_next([[0, 1, 1, 1], [1, 0, 1, 1], [1, 1, 0, 1], [1, 1, 1]])
   expect Estimate.of(sample(), plan_of([service("xxxx", 5)])) fails :times
 }
+
+// The local comes 18 times an hour and the express 9, and riders from A to D take either.
+test "riders divide between services as their buses do" {
+  loads = segment_loads(sample(), plan_of([service("xxxx", 5), service("x..x", 2)]))
+  expect loads.map(one => one.buses.round()) == [18.0, 9.0]
+  expect loads.map(one => one.outbound.map(riders => riders.round()))
+    == [[60.0, 60.0, 60.0], [30.0, 30.0, 30.0]]
+  expect loads.map(one => one.inbound) == [[7.0, 7.0, 0.0], [0.0, 0.0, 0.0]]
+}
+
+test "loads that lose a rider, invent one or leave out a segment are refused" {
+  right = Loads { buses: 18.0, outbound: [90.0, 90.0, 90.0], inbound: [7.0, 7.0, 0.0] }
+  wrong = each(
+    Loads { ..right, outbound: [90.0, 90.0, 89.0] },
+    Loads { ..right, inbound: [7.0, 7.0, 1.0] },
+    Loads { ..right, inbound: [7.0, 7.0] },
+  )
+
+  OldModule.segment_loads.answer_next([wrong])
+  expect segment_loads(sample(), plan_of([service("xxxx", 5)])) fails :loads
+}

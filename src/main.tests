@@ -34,6 +34,15 @@ test "the old plan is printed" with scenarios {
         Prado        stop              -
         Alcalá       stop           stop
 
+        Old plan's segment loads, in riders an hour
+        Segment          local  per bus  express 1  per bus
+        Héroes > Virrey      0        0        900       25
+        Virrey > Prado      36        2        900       25
+        Prado > Alcalá       0        0        900       25
+        Alcalá > Prado       0        0        300        8
+        Prado > Virrey       0        0        300        8
+        Virrey > Héroes      0        0        300        8
+
         """,
     }
   })

@@ -1,7 +1,7 @@
 """Answers the port in old_module.stet, by converting to and from the old module's types."""
 
 import express_plan
-from stet import Service
+from stet import Loads, Service
 
 
 def busiest_stations_plan(trips, fleet, expresses):
@@ -14,6 +14,12 @@ def journey_times(road, services):
     # Exact halves of a millisecond are common. Rounding from just past the half sends them all up,
     # so that the last bit of a float doesn't turn an unchanged journey into a gain or a loss.
     return [[int(seconds * 1000 + 0.500001) for seconds in row] for row in times]
+
+
+def segment_loads(road, trips, services):
+    loads = express_plan.segment_loads(_road(road), trips, _plan(services))
+    frequencies = express_plan.buses_an_hour(_road(road), _plan(services))
+    return [Loads(frequency, outbound, inbound) for frequency, (outbound, inbound) in zip(frequencies, loads)]
 
 
 def _road(road):

@@ -25,7 +25,13 @@ pub Express is FromText {
   }
 }
 
+pub type PerHour = F64 where it >= 0.0
+
+// One service's buses each way, and its riders between each station and the next.
+pub data Loads { buses: PerHour, outbound: List<PerHour>, inbound: List<PerHour> }
+
 pub port OldModule {
   busiest_stations_plan(trips: Trips, fleet: Buses, expresses: [Express]) readonly -> List<Service>
   journey_times(road: Road, services: [Service]) readonly -> Times
+  segment_loads(road: Road, trips: Trips, services: [Service]) readonly -> List<Loads>
 }

@@ -1,9 +1,23 @@
 // The report that the planner reads.
 import unicode { Align }
 import ./choice { Choice }
-import ./plan { Service }
+import ./corridor { Corridor }
+import ./estimate { segment_loads }
+import ./old_module { Loads }
+import ./plan { Plan, Service }
 
-pub fn render(choice: Choice) -> Text { [summary(choice), patterns(choice)].join("\n") }
+pub fn render(choice: Choice) -> Text {
+  var sections: List<Text> = [summary(choice), patterns(choice)]
+  for (age, plan) in plans(choice) { sections.push(loads(choice.corridor, age, plan)) }
+  sections.join("\n")
+}
+
+// Returns the old plan, and the new one if there is one.
+fn plans(choice: Choice) -> List<(Text, Plan)> {
+  var named: List<(Text, Plan)> = [("Old", choice.baseline.plan)]
+  if choice.adopted != choice.baseline { named.push(("New", choice.adopted.plan)) }
+  named
+}
 
 fn summary(choice: Choice) -> Text {
   before = choice.baseline.total(choice.corridor.trips)
@@ -20,13 +34,11 @@ fn summary(choice: Choice) -> Text {
 
 fn patterns(choice: Choice) -> Text {
   var heading: List<Text> = [""], services = List<Service>()
-  for (age, estimate) in [("Old", choice.baseline), ("New", choice.adopted)] {
-    for number, service in estimate.plan.services {
+  for (age, plan) in plans(choice) {
+    for number, service in plan.services {
       heading.push("{age} {service_name(number)}")
       services.push(service)
     }
-
-    if choice.adopted == choice.baseline { break }
   }
 
   var rows: List<List<Text>> = [heading, row("Buses", services.map(service => "{service.buses}"))]
@@ -35,6 +47,33 @@ fn patterns(choice: Choice) -> Text {
   }
 
   section("Stopping patterns", rows, text_columns: 1)
+}
+
+fn loads(corridor: Corridor, age: Str, plan: Plan) -> Text {
+  names = corridor.stations.names
+  var heading: List<Text> = ["Segment"], running = List<Loads>()
+  for number, service_loads in segment_loads(corridor, plan) {
+    if plan.services[number].buses == 0 { continue }
+    heading.extend([service_name(number), "per bus"])
+    running.push(service_loads)
+  }
+
+  var rows: List<List<Text>> = [heading]
+  for at in 0..names.size - 1 {
+    cells = running.flat_map(one => load_cells(one.outbound[at], one.buses))
+    rows.push(row("{names[at]} > {names[at + 1]}", cells))
+  }
+
+  for at in reverse 0..names.size - 1 {
+    cells = running.flat_map(one => load_cells(one.inbound[at], one.buses))
+    rows.push(row("{names[at + 1]} > {names[at]}", cells))
+  }
+
+  section("{age} plan's segment loads, in riders an hour", rows, text_columns: 1)
+}
+
+fn load_cells(riders: F64, buses: F64) -> List<Text> {
+  [riders.to_fixed(0), (riders / buses).to_fixed(0)]
 }
 
 fn service_name(number: Size) -> Text {
