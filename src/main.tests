@@ -19,7 +19,7 @@ fn refusal(message: Str) -> CommandResult {
   CommandResult { exit_code: 2, stderr: "express-stops: {message}\n" }
 }
 
-test "the old plan is printed" with scenarios {
+test "the old plan stays if every change would break the limit" with scenarios {
   with_tool(() => {
     expect run_command("{files} --fleet 13 --express 2:8 --limit 0") == CommandResult {
       stdout: """
@@ -45,6 +45,74 @@ test "the old plan is printed" with scenarios {
 
         """,
     }
+  })
+}
+
+// With four buses, the local's wait is 125 s, up from 100 s. With nine, the express's is 44.4 s,
+// down from 50 s. Taking another bus from the local would cost its riders 67 s in all.
+test "a new plan is printed with its loads, and the journeys that gain or lose" with scenarios {
+  with_tool(() => {
+    expect run_command("{files} --fleet 13 --express 2:8 --limit 30") == CommandResult {
+      stdout: """
+        A new plan is adopted. It saves an hour's riders 1.6 hours (1.4%).
+        They spend 117.1 hours waiting and riding, against 118.7 before.
+
+        Stopping patterns
+                Old local  Old express 1  New local  New express 1
+        Buses           5              8          4              9
+        Héroes       stop           stop       stop           stop
+        Virrey       stop              -       stop              -
+        Prado        stop              -       stop              -
+        Alcalá       stop           stop       stop           stop
+
+        Old plan's segment loads, in riders an hour
+        Segment          local  per bus  express 1  per bus
+        Héroes > Virrey      0        0        900       25
+        Virrey > Prado      36        2        900       25
+        Prado > Alcalá       0        0        900       25
+        Alcalá > Prado       0        0        300        8
+        Prado > Virrey       0        0        300        8
+        Virrey > Héroes      0        0        300        8
+
+        New plan's segment loads, in riders an hour
+        Segment          local  per bus  express 1  per bus
+        Héroes > Virrey      0        0        900       22
+        Virrey > Prado      36        3        900       22
+        Prado > Alcalá       0        0        900       22
+        Alcalá > Prado       0        0        300        7
+        Prado > Virrey       0        0        300        7
+        Virrey > Héroes      0        0        300        7
+
+        Journeys that lose, in seconds (36 riders an hour)
+        From    To      Riders    Old    New  Change
+        Héroes  Virrey       0  200.0  225.0   +25.0
+        Héroes  Prado        0  350.0  375.0   +25.0
+        Virrey  Héroes       0  200.0  225.0   +25.0
+        Virrey  Prado       36  200.0  225.0   +25.0
+        Virrey  Alcalá       0  350.0  375.0   +25.0
+        Prado   Héroes       0  350.0  375.0   +25.0
+        Prado   Virrey       0  200.0  225.0   +25.0
+        Prado   Alcalá       0  200.0  225.0   +25.0
+        Alcalá  Virrey       0  350.0  375.0   +25.0
+        Alcalá  Prado        0  200.0  225.0   +25.0
+
+        Journeys that gain, in seconds (1,200 riders an hour)
+        From    To      Riders    Old    New  Change
+        Héroes  Alcalá     900  350.0  344.4    -5.6
+        Alcalá  Héroes     300  350.0  344.4    -5.6
+
+        """,
+    }
+  })
+}
+
+test "a withdrawn express has no stops and no loads" with scenarios {
+  with_tool(() => {
+    write_file("trips.csv", "from,to,trips\nVirrey,Prado,36\n")
+    printed = run_command("{files} --fleet 10 --express 2:5 --limit 600").stdout
+    expect printed.contains("\nBuses           5              5         10              0\n")
+    expect printed.contains("\nHéroes       stop           stop       stop              -\n")
+    expect printed.contains("\nSegment          local  per bus\n")
   })
 }
 

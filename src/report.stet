@@ -3,12 +3,20 @@ import unicode { Align }
 import ./choice { Choice }
 import ./corridor { Corridor }
 import ./estimate { segment_loads }
+import ./journeys { Journey, changed_journeys }
 import ./old_module { Loads }
 import ./plan { Plan, Service }
 
 pub fn render(choice: Choice) -> Text {
   var sections: List<Text> = [summary(choice), patterns(choice)]
   for (age, plan) in plans(choice) { sections.push(loads(choice.corridor, age, plan)) }
+  if choice.adopted != choice.baseline {
+    names = choice.corridor.stations.names
+    changed = changed_journeys(choice)
+    sections.push(journey_table("lose", changed.filter(journey => journey.change() > 0), names))
+    sections.push(journey_table("gain", changed.filter(journey => journey.change() < 0), names))
+  }
+
   sections.join("\n")
 }
 
@@ -76,6 +84,28 @@ fn load_cells(riders: F64, buses: F64) -> List<Text> {
   [riders.to_fixed(0), (riders / buses).to_fixed(0)]
 }
 
+// Lists the largest changes first.
+fn journey_table(verb: Str, listed: [Journey], names: [Text]) -> Text {
+  if listed.is_empty() { return "No journeys {verb}.\n" }
+
+  var rows: List<List<Text>> = [["From", "To", "Riders", "Old", "New", "Change"]]
+  for journey in listed.sorted_by(journey => -journey.change().abs()) {
+    sign = if journey.change() > 0 { "+" } else { "-" }
+    rows.push([
+      names[journey.from],
+      names[journey.to],
+      "{journey.riders}",
+      seconds(journey.before),
+      seconds(journey.after),
+      "{sign}{seconds(journey.change().abs())}",
+    ])
+  }
+
+  riders = listed.sum(journey => Int(journey.riders))
+  title = "Journeys that {verb}, in seconds ({riders.with_noun("rider", "riders")} an hour)"
+  section(title, rows, text_columns: 2)
+}
+
 fn service_name(number: Size) -> Text {
   if number == 0 { "local" } else { "express {number}" }
 }
@@ -98,6 +128,8 @@ fn section(title: Str, rows: [List<Text>], text_columns: Size) -> Text {
 }
 
 fn hours(milliseconds: i128) -> Text { tenths(milliseconds, 3_600_000) }
+
+fn seconds(milliseconds: Int) -> Text { tenths(milliseconds, 1000) }
 
 // Returns amount / unit with one decimal place.
 fn tenths(amount: i128, unit: i128) -> Text {
