@@ -36,6 +36,7 @@ pub type Mistake =
   | unknown_station(Text)
   | repeated_pair
   | same_station
+  | no_counts
 
 pub data BadRow { line: Size, mistake: Mistake }
 
@@ -50,6 +51,7 @@ pub BadRow is Shown {
       :unknown_station(name) => "there is no station named \"{name}\""
       :repeated_pair => "trips from this station to that one are already counted"
       :same_station => "a trip can't end at the station where it starts"
+      :no_counts => "the file has no trip counts"
     }
 
     "line {@line}: {message}"
@@ -108,5 +110,6 @@ pub fn parse_trips(text: Str, names: [Text]) -> Trips {
     trips[from][to] = row.trips
   })
 
+  if counted.is_empty() { fail BadRow { line: 1, mistake: :no_counts } }
   trips
 }

@@ -37,6 +37,11 @@ test "a mistake in the trips is refused with its line" {
   }
 }
 
+test "a trips file with no rows is refused, and not taken for a corridor with no riders" {
+  text = each("", "from,to,trips\n", "something,else\n")
+  expect parse_trips(text, names) fails BadRow { line: 1, mistake: :no_counts }
+}
+
 // In Colombia, 1.000 is a thousand, so it mustn't be read as one.
 test "a count that isn't a plain whole number is refused" {
   count = each("", "-1", "2.5", "1.000", "many", "4294967296")
