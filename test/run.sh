@@ -1,12 +1,22 @@
 #!/bin/sh
-# Runs the built program, $PROGRAM, with its Python, on real files.
+# Runs the built program, $PROGRAM, on the README's example.
 set -e
-printf 'station,seconds\nA,\nB,100\nC,100\n' > stations.csv
-printf 'from,to,trips\nA,C,900\n' > trips.csv
-"$PROGRAM" stations.csv trips.csv --fleet 9 --express 2:4 --limit 0 > out
+example="$(dirname "$0")/../example"
+plan() { "$PROGRAM" "$example/stations.csv" "$@"; }
+
+plan "$example/trips.csv" --fleet 90 --express 6:30 --express 9:25 --limit 60 > first
+grep -q "^A new plan is adopted. It saves an hour's riders 32.0 hours (2.0%).$" first
+plan "$example/trips.csv" --fleet 90 --express 6:30 --express 9:25 --limit 60 > second
+cmp first second
+
+# The largest numbers that the input allows overflow nothing.
+most=4294967295
+sed "2,\$s/[0-9]*\$/$most/" "$example/trips.csv" > most.csv
+plan most.csv --fleet $most --express 6:2000000000 --restarts 1 \
+  --limit $most --dwell $most --layover $most > out
 grep -q '^Stopping patterns$' out
 
 code=0
-"$PROGRAM" stations.csv lost.csv --fleet 9 --express 2:4 --limit 0 2> err || code=$?
+plan lost.csv --fleet 9 --express 2:4 --limit 0 2> err || code=$?
 test "$code" = 2
 grep -q 'lost.csv: no such file or folder' err
