@@ -14,3 +14,15 @@
 4. A plan that costs riders more time in total is never adopted.
 5. The old plan and the new one are timed by the same estimator, the planners' own.
 6. The report hides no journey that gains or loses, and its loads account for every rider.
+
+## Other rules
+- The local stops everywhere, and every service stops at both terminals. The old plan must leave the local a bus.
+- The old rule ranks stations by riders getting on and off, and a tie goes to the earlier station.
+- A plan that only ties with the old one isn't adopted.
+- The search may withdraw an express, which is then shown with 0 buses and no stops. It never runs more expresses than were given. In a new plan, services with the same stops are merged into the first of them.
+- The same input always gives the same plan.
+- A journey may worsen by exactly the limit.
+- Journeys are listed for each direction, largest change first, even those with no riders. A change of under 0.05 s prints as +0.0 or -0.0.
+- Files are UTF-8, and may use commas, semicolons, tabs or bars. Spaces around a cell and extra columns are ignored. Otherwise a station's name has to match exactly.
+- Counts, buses and seconds are whole numbers up to 4,294,967,295. Running times are at least 1 s.
+- A station or a pair that's listed twice, trips from a station to itself, and a trips file with no rows are refused.
