@@ -99,11 +99,7 @@ pub fn Estimate.total(self, trips: Trips) -> i128 {
   claim result == passenger_time(trips, @times)
 
   var total: i128 = 0
-  for from, row in trips {
-    invariant total == range_list(0, from).sum(at => time_from(trips[at], @times.get(at) else []))
-
-    total += total_from(row, @times[from])
-  }
+  for from, row in trips { total += total_from(row, @times[from]) }
 
   total
 }

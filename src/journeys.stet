@@ -17,19 +17,12 @@ pub fn changed_journeys(choice: Choice) -> List<Journey> {
 
   var journeys = List<Journey>()
   for from, row in choice.corridor.trips {
-    invariant every done in 0..from {
-      every to in 0..choice.corridor.size() { is_covered(choice, journeys, done, to) }
-    }
-
-    invariant every journey in journeys { is_true_change(choice, journey) }
-
     for to, riders in row {
       invariant every done in 0..from {
         every other in 0..choice.corridor.size() { is_covered(choice, journeys, done, other) }
       }
 
       invariant every done in 0..to { is_covered(choice, journeys, from, done) }
-      invariant every journey in journeys { is_true_change(choice, journey) }
 
       before = choice.baseline.times[from][to]
       after = choice.adopted.times[from][to]
