@@ -37,7 +37,7 @@ These hold for the adopted plan, whatever the search tries and whatever Python a
 - The buses add up exactly to `--fleet`.
 - No journey is longer than under the old plan by more than `--limit`.
 - A new plan has less total passenger time than the old one. A plan that's considered, keeps these rules and beats the best so far is always adopted.
-- A plan's times are the ones that the old module gave for that plan's services, and the search times every plan on the same corridor.
+- A plan's times are the ones that the old module gave for that plan's services, and every plan, old or new, is timed on the same corridor.
 - The list of changed journeys that the report draws on has every journey whose time changed, with its riders and both times, and no other.
 
 ## What's checked on every run

@@ -44,6 +44,7 @@ pub fn Score.beats(self, other: Score) -> Bool { (@excess, @total) < (other.exce
 
 pub fn Choice.new(corridor: Corridor, old_plan: Plan, limit: Seconds) -> Choice {
   require old_plan.station_count == corridor.size()
+  claim before Estimate.of(timed_on, _) { timed_on == corridor }
   claim if succeeds {
     result.corridor == corridor
       and result.limit == limit

@@ -27,6 +27,12 @@ test "the limit decides how many buses the local can lose" {
     == [service("xxxx", local), service("x..x", 10 - local)]
 }
 
+test "an express that starts with no buses can be opened, with stops of its own" {
+  corridor = four_stations(trips_of(4, [(0, 3, 100)]))
+  expect improved(corridor, [service("xxxx", 10), service("xxxx", 0)], 100_000)
+    == [service("xxxx", 1), service("x..x", 9)]
+}
+
 test "with no riders, the old plan stays" {
   services = [service("xxxx", 5), service("x..x", 5)]
   expect improved(four_stations(trips_of(4, [])), services, 600) == services
