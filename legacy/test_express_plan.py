@@ -1,9 +1,10 @@
 import itertools
 import random
 import unittest
+from collections import Counter
 from fractions import Fraction
 
-from express_plan import NoService, Road, Service, busiest_stations_plan, journey_times, segment_loads
+from express_plan import NoService, Road, Service, buses_an_hour, busiest_stations_plan, journey_times, segment_loads
 
 # A local's round trip takes 2 * (300 + 2 * 50 + 100) = 1000 s, and a nonstop bus's takes 800 s.
 ROAD = Road(running=[100, 100, 100], dwell=50, layover=100)
@@ -25,24 +26,66 @@ def random_case(rng):
     return road, trips, plan
 
 
-def best_time(road, plan, a, b):
-    """Tries every set of services that a rider might board, in exact fractions."""
+def idle_case(rng):
+    """Returns a random case with a service that has no buses, anywhere in its plan."""
+    road, trips, plan = random_case(rng)
+    plan.insert(rng.randint(0, len(plan)), Service(rng.choice(plan).stops, 0))
+    return road, trips, plan
 
-    def ride(service, start, end):
-        return sum(road.running[start:end]) + road.dwell * sum(service.stops[start + 1 : end])
 
-    def frequency(service):
-        return Fraction(service.buses, 2 * (ride(service, 0, len(road.running)) + road.layover))
+# What follows is a slow model of the estimator, in exact fractions. It shares no code with it.
+def ride(road, service, start, end):
+    return sum(road.running[start:end]) + road.dwell * sum(service.stops[start + 1 : end])
 
-    def time(services):
-        total = sum(map(frequency, services))
-        return 1 / total / 2 + sum(frequency(s) / total * ride(s, min(a, b), max(a, b)) for s in services)
 
-    usable = [s for s in plan if s.buses and s.stops[a] and s.stops[b]]
-    return min(time(c) for n in range(len(usable)) for c in itertools.combinations(usable, n + 1))
+def frequency(road, service):
+    return Fraction(service.buses, 2 * (ride(road, service, 0, len(road.running)) + road.layover))
+
+
+def best_choice(road, plan, a, b):
+    """Tries every set of services that a rider might board, and returns the best time and its set."""
+
+    def time(numbers):
+        services = [plan[number] for number in numbers]
+        total = sum(frequency(road, s) for s in services)
+        return 1 / total / 2 + sum(frequency(road, s) / total * ride(road, s, min(a, b), max(a, b)) for s in services)
+
+    usable = [number for number, s in enumerate(plan) if s.buses and s.stops[a] and s.stops[b]]
+    # The smaller sets come first, so nobody boards a service that saves them nothing.
+    best = min((c for n in range(len(usable)) for c in itertools.combinations(usable, n + 1)), key=time)
+    return time(best), best
+
+
+def riders_on_board(road, trips, plan):
+    """Follows each trip a station at a time, and counts riders by (service, station, next station)."""
+    riders = Counter()
+    for a, b in itertools.permutations(range(len(trips)), 2):
+        _, boarded = best_choice(road, plan, a, b)
+        total = sum(frequency(road, plan[number]) for number in boarded)
+        step = 1 if a < b else -1
+        for number, station in itertools.product(boarded, range(a, b, step)):
+            riders[number, station, station + step] += trips[a][b] * frequency(road, plan[number]) / total
+    return riders
 
 
 class BusiestStations(unittest.TestCase):
+    def test_no_express_skips_a_busier_station_than_one_that_it_stops_at(self):
+        rng = random.Random(3)
+        for _ in range(200):
+            _, trips, _ = random_case(rng)
+            count = len(trips)
+            riders = Counter()
+            for a, b in itertools.permutations(range(count), 2):
+                riders[a] += trips[a][b]
+                riders[b] += trips[a][b]
+
+            stop_count = rng.randint(2, count)
+            _, (stops, _) = busiest_stations_plan(trips, 10, [(stop_count, 4)])
+            self.assertEqual((stops[0], stops[-1], sum(stops)), (True, True, stop_count))
+            for served, skipped in itertools.permutations(range(1, count - 1), 2):
+                if stops[served] and not stops[skipped]:
+                    self.assertGreater((riders[served], -served), (riders[skipped], -skipped))
+
     def test_expresses_get_the_terminals_and_then_the_busiest(self):
         trips = no_trips(5)
         trips[0][3], trips[2][0], trips[3][1] = 4, 6, 3
@@ -85,7 +128,7 @@ class Estimator(unittest.TestCase):
             road, trips, plan = random_case(rng)
             times = journey_times(road, plan)
             for a, b in itertools.permutations(range(len(trips)), 2):
-                self.assertAlmostEqual(times[a][b], float(best_time(road, plan, a, b)))
+                self.assertAlmostEqual(times[a][b], float(best_choice(road, plan, a, b)[0]))
 
     def test_loads_account_for_every_rider(self):
         rng = random.Random(2)
@@ -96,3 +139,34 @@ class Estimator(unittest.TestCase):
                 crossing = list(itertools.product(range(segment + 1), range(segment + 1, len(trips))))
                 self.assertAlmostEqual(sum(out[segment] for out, _ in loads), sum(trips[a][b] for a, b in crossing))
                 self.assertAlmostEqual(sum(back[segment] for _, back in loads), sum(trips[b][a] for a, b in crossing))
+
+
+class Loads(unittest.TestCase):
+    def assert_loads_match_the_model(self, road, trips, plan):
+        loads, expected = segment_loads(road, trips, plan), riders_on_board(road, trips, plan)
+        for number, segment in itertools.product(range(len(plan)), range(len(road.running))):
+            outbound, inbound = loads[number]
+            self.assertAlmostEqual(outbound[segment], float(expected[number, segment, segment + 1]))
+            self.assertAlmostEqual(inbound[segment], float(expected[number, segment + 1, segment]))
+
+    def test_riders_divide_as_the_buses_come_in_both_directions(self):
+        trips = no_trips(4)
+        trips[0][3], trips[3][0] = 90, 30
+        loads = segment_loads(ROAD, trips, [Service(EVERYWHERE, 5), Service(NONSTOP, 2)])
+        self.assertEqual([[round(way[1], 6) for way in service] for service in loads], [[60, 20], [30, 10]])
+
+    def test_each_service_carries_its_share_of_each_trip(self):
+        rng = random.Random(4)
+        for _ in range(200):
+            self.assert_loads_match_the_model(*idle_case(rng))
+
+    def test_a_service_with_no_buses_keeps_its_place_among_the_frequencies(self):
+        frequencies = buses_an_hour(ROAD, [Service(EVERYWHERE, 5), Service(NONSTOP, 0), Service(NONSTOP, 2)])
+        self.assertEqual([round(buses, 6) for buses in frequencies], [18, 0, 9])
+
+    def test_each_bus_comes_once_in_its_round_trip(self):
+        rng = random.Random(5)
+        for _ in range(200):
+            road, _, plan = idle_case(rng)
+            for buses, service in zip(buses_an_hour(road, plan), plan, strict=True):
+                self.assertAlmostEqual(buses, float(3600 * frequency(road, service)))
