@@ -18,6 +18,7 @@
 ## Other rules
 - The local stops everywhere, and every service stops at both terminals. The old plan must leave the local a bus.
 - The old rule ranks stations by riders getting on and off, and a tie goes to the earlier station.
+- Riders let a slower bus pass if its ride takes exactly as long as waiting for the faster ones and riding them.
 - A plan that only ties with the old one isn't adopted.
 - The search may withdraw an express, which is then shown with 0 buses and no stops. It never runs more expresses than were given. In a new plan, services with the same stops are merged into the first of them.
 - The same input always gives the same plan.

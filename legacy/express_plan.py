@@ -17,6 +17,10 @@ Service = namedtuple("Service", "stops buses")
 # A service's buses a second, and when one reaches and leaves each station after setting out.
 Timetable = namedtuple("Timetable", "number stops frequency arrives leaves")
 
+# A ride within this fraction of a journey's time ties with it. That's more than floats can be off
+# by here, and far too little to show in a time.
+_TIE = 1e-14
+
 
 class NoService(Exception):
     """No bus stops at both ends of a trip."""
@@ -104,7 +108,7 @@ def _choose(timetables, a, b):
 
     time, boarded, frequency, weighted_rides = None, [], 0.0, 0.0
     for ride, timetable in rides:
-        if boarded and ride >= time:
+        if boarded and ride >= time * (1 - _TIE):
             break
         boarded.append(timetable)
         frequency += timetable.frequency

@@ -160,6 +160,21 @@ class Loads(unittest.TestCase):
         for _ in range(200):
             self.assert_loads_match_the_model(*idle_case(rng))
 
+    # The express's wait and ride take 60 + 200 s, and the local's ride takes 260 s. In floats, the
+    # first comes out a little longer.
+    def test_nobody_boards_a_slower_service_that_only_ties(self):
+        road, trips = Road([100, 100], dwell=60, layover=100), no_trips(3)
+        trips[0][2] = 1000
+        loads = segment_loads(road, trips, [Service([True, True, True], 10), Service([True, False, True], 5)])
+        self.assertEqual(loads, [([0, 0], [0, 0]), ([1000, 1000], [0, 0])])
+
+    # Planners give round numbers, which tie far more often than random ones do.
+    def test_ties_are_settled_as_in_exact_fractions(self):
+        trips = [[0, 1, 2, 900], [3, 0, 4, 50], [5, 6, 0, 7], [300, 80, 9, 0]]
+        for seconds, dwell, first, second in itertools.product([60, 100, 120], [30, 60], range(13), range(13)):
+            plan = [Service(EVERYWHERE, 10), Service(NONSTOP, first), Service([True, True, False, True], second)]
+            self.assert_loads_match_the_model(Road([seconds] * 3, dwell, layover=120), trips, plan)
+
     def test_a_service_with_no_buses_keeps_its_place_among_the_frequencies(self):
         frequencies = buses_an_hour(ROAD, [Service(EVERYWHERE, 5), Service(NONSTOP, 0), Service(NONSTOP, 2)])
         self.assertEqual([round(buses, 6) for buses in frequencies], [18, 0, 9])
