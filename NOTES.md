@@ -6,6 +6,7 @@
 - **May a trip need a change of bus?** We assume not: "on at least one service" means that one bus stops at both ends.
 - **Should crowding count?** The spec gives no bus capacity, so it doesn't. The loads are printed for the planner to judge, and a plan can be adopted that overfills a service.
 - **May an express turn back early, or stop differently in each direction?** We assume not, since the input doesn't say where a bus can turn.
+- **May a new plan take every bus from the local?** We assume so, if the expresses carry every trip between them. That takes three or more of them. The local is then shown with 0 buses and no stops.
 
 ## Rules that always hold
 1. I can still get from any station to any other on one bus.

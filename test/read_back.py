@@ -1,0 +1,130 @@
+"""Runs the built program, reads its whole report back, and checks it against the old module."""
+
+import itertools
+import os
+import re
+import subprocess
+import sys
+
+sys.path.insert(0, os.path.join(os.path.dirname(os.path.abspath(__file__)), "..", "legacy"))
+from express_plan import Service, buses_an_hour, busiest_stations_plan, journey_times, segment_loads
+
+ROUNDING = 0.001  # The program keeps times to the millisecond,
+PRINTED = 0.05 + ROUNDING  # and prints them to a tenth of a second.
+WHOLE = 0.5 + 1e-6  # It prints loads as whole riders.
+
+
+def checked_plans(road, trips, fleet, expresses, limit, restarts):
+    """Returns the report's old plan, and its new plan or None. Stations are named by their numbers."""
+    summary, patterns, old_loads, *rest = run(road, trips, fleet, expresses, limit, restarts).split("\n\n")
+    old_plan, new_plan = read_plans(patterns, len(trips), len(expresses))
+    assert old_plan == [
+        Service([stop and buses > 0 for stop in stops], buses)
+        for stops, buses in busiest_stations_plan(trips, fleet, expresses)
+    ]
+    check_loads(old_loads, "Old", road, trips, old_plan)
+    old = journey_times(road, old_plan)
+    if new_plan is None:
+        assert summary.startswith("The old plan stays") and not rest
+        check_figures(summary, [hours(trips, old)])
+        return old_plan, None
+
+    new_loads, losses, gains = rest
+    assert sum(service.buses for service in new_plan) == fleet
+    assert all(any(s.buses and s.stops[a] and s.stops[b] for s in new_plan) for a, b in pairs(trips))
+    assert new_plan[0].buses == 0 or all(new_plan[0].stops)
+    patterns_run = [tuple(service.stops) for service in new_plan if service.buses]
+    assert len(set(patterns_run)) == len(patterns_run)
+    check_loads(new_loads, "New", road, trips, new_plan)
+
+    new = journey_times(road, new_plan)
+    assert all(new[a][b] - old[a][b] <= limit + ROUNDING for a, b in pairs(trips))
+    before, after = hours(trips, old), hours(trips, new)
+    assert summary.startswith("A new plan is adopted") and after < before
+    check_figures(summary, [before - after, 100 * (before - after) / before, after, before])
+    check_journeys(losses, "lose", 1, trips, old, new)
+    check_journeys(gains, "gain", -1, trips, old, new)
+    return old_plan, new_plan
+
+
+def run(road, trips, fleet, expresses, limit, restarts):
+    with open("stations.csv", "w") as file:
+        file.write("station,seconds\n" + "".join(f"{s},{seconds}\n" for s, seconds in enumerate([0, *road.running])))
+    with open("trips.csv", "w") as file:
+        file.write("from,to,trips\n" + "".join(f"{a},{b},{trips[a][b]}\n" for a, b in pairs(trips)))
+
+    options = {"fleet": fleet, "limit": limit, "restarts": restarts, "dwell": road.dwell, "layover": road.layover}
+    command = [os.environ["PROGRAM"], "stations.csv", "trips.csv"]
+    command += [f"--{name}={value}" for name, value in options.items()]
+    command += [f"--express={stops}:{buses}" for stops, buses in expresses]
+    print(*command[1:])
+    return subprocess.run(command, check=True, stdout=subprocess.PIPE, text=True).stdout
+
+
+def read_plans(section, station_count, express_count):
+    labels, *columns = zip(*rows(section), strict=True)
+    assert labels == ("Buses", *map(str, range(station_count)))
+    services = [Service([mark == "stop" for mark in marks], int(buses)) for buses, *marks in columns]
+    size = express_count + 1
+    ages = ["Old"] if len(services) == size else ["Old", "New"]
+    assert len(services) == len(ages) * size
+    assert headings(section) == [f"{age} {service_name(number)}" for age in ages for number in range(size)]
+    return services[:size], services[size:] or None
+
+
+def check_loads(section, age, road, trips, plan):
+    running = [number for number, service in enumerate(plan) if service.buses]
+    assert section.startswith(f"{age} plan's segment loads")
+    assert headings(section) == ["Segment", *(name for n in running for name in (service_name(n), "per bus"))]
+
+    round_trip = [*range(len(trips)), *reversed(range(len(trips) - 1))]
+    assert [(int(a), int(b)) for a, _, b, *_ in rows(section)] == list(itertools.pairwise(round_trip))
+
+    loads, frequencies = segment_loads(road, trips, plan), buses_an_hour(road, plan)
+    for a, _, b, *cells in rows(section):
+        a, b = int(a), int(b)
+        for number, riders, per_bus in zip(running, cells[::2], cells[1::2], strict=True):
+            outbound, inbound = loads[number]
+            expected = outbound[a] if a < b else inbound[b]
+            assert abs(int(riders) - expected) <= WHOLE
+            assert abs(int(per_bus) - expected / frequencies[number]) <= WHOLE
+
+
+def check_journeys(section, verb, sign, trips, old, new):
+    listed = {(int(a), int(b)): cells for a, b, *cells in rows(section)}
+    assert len(listed) == len(rows(section))
+    assert all((a, b) in listed for a, b in pairs(trips) if sign * (new[a][b] - old[a][b]) > ROUNDING)
+    for (a, b), (riders, *printed) in listed.items():
+        expected = [old[a][b], new[a][b], new[a][b] - old[a][b]]
+        assert int(riders) == trips[a][b] and sign * expected[2] > 0
+        assert all(abs(float(cell) - seconds) <= PRINTED for cell, seconds in zip(printed, expected, strict=True))
+
+    changes = [sign * float(change) for *_, change in listed.values()]
+    assert changes == sorted(changes, reverse=True)
+    riders = sum(trips[a][b] for a, b in listed)
+    assert section.startswith(f"Journeys that {verb}, in seconds ({riders:,} " if listed else f"No journeys {verb}.")
+
+
+def check_figures(summary, expected):
+    printed = re.findall(r"\d+\.\d", summary)
+    assert all(abs(float(figure) - exact) <= PRINTED for figure, exact in zip(printed, expected, strict=True))
+
+
+def hours(trips, times):
+    return sum(trips[a][b] * times[a][b] for a, b in pairs(trips)) / 3600
+
+
+def pairs(trips):
+    return itertools.permutations(range(len(trips)), 2)
+
+
+def service_name(number):
+    return f"express {number}" if number else "local"
+
+
+def headings(section):
+    return re.split(" {2,}", section.splitlines()[1].strip())
+
+
+def rows(section):
+    return [line.split() for line in section.splitlines()[2:]]
