@@ -13,6 +13,7 @@ pub type Plan {
   pub readonly fleet: Buses,
 }
   claim every service in @services { runs_end_to_end(service, @station_count) }
+  claim starts_with_local(@services)
 
   // The buses assigned add up exactly to the fleet.
   claim @services.sum(service => Int(service.buses)) == @fleet
@@ -24,6 +25,10 @@ spec fn runs_end_to_end(service: Service, station_count: Int) -> Bool {
   service.stops.size == station_count
     and service.stops.first() == true
     and service.stops.last() == true
+}
+
+spec fn starts_with_local(services: [Service]) -> Bool {
+  services.first() is some(local) and every stops_here in local.stops { stops_here }
 }
 
 spec fn connects_all(services: [Service], station_count: Int) -> Bool {
@@ -44,10 +49,12 @@ pub fn Plan.checked(take services: List<Service>, station_count: Size, fleet: Bu
   // Nothing that keeps the rules is refused.
   claim (result is not none)
     == old ((every service in services { runs_end_to_end(service, station_count) })
+      and starts_with_local(services)
       and services.sum(service => Int(service.buses)) == fleet
       and connects_all(services, station_count))
 
   if not services.all(service => service.spans(station_count)) { return none }
+  if services.is_empty() or services[0].stops.has(false) { return none }
   if services.sum(service => Int(service.buses)) != fleet { return none }
   for from in 0..station_count {
     for to in 0..station_count {

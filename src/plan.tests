@@ -16,7 +16,16 @@ test "a stop on a service with no buses connects nothing" {
 }
 
 test "serving every station isn't enough, since one bus has to stop at both ends of a trip" {
-  expect not is_plan([service("xx.x", 2), service("x.xx", 3)], 5)
+  expect not is_plan([service("xxxx", 0), service("xx.x", 2), service("x.xx", 3)], 5)
+}
+
+test "the local has to stop everywhere, even if an express does" {
+  expect not is_plan([service("xx.x", 2), service("xxxx", 3)], 5)
+}
+
+test "the local may have no buses if the expresses carry every trip" {
+  expresses = ["xxx.x", "xx.xx", "x.xxx"].map(pattern => service(pattern, 1))
+  expect Plan.checked([service("xxxxx", 0)] + expresses, 5, 3) is not none
 }
 
 test "a service has to run from terminal to terminal" {
