@@ -15,6 +15,9 @@ pub type Choice {
   claim @adopted.plan.station_count == @corridor.size()
   claim @adopted.plan.fleet == @baseline.plan.fleet
 
+  // No express is added. One that's withdrawn keeps its place, with no buses.
+  claim @adopted.plan.services.size == @baseline.plan.services.size
+
   // No journey worsens beyond the planner's limit.
   claim is_within_limit(@baseline.times, @adopted.times, @limit)
 
@@ -60,6 +63,7 @@ pub fn Choice.new(corridor: Corridor, old_plan: Plan, limit: Seconds) -> Choice 
 pub fn Choice.consider(edit self, take candidate: Estimate) -> Score {
   require candidate.plan.station_count == @corridor.size()
   require candidate.plan.fleet == @baseline.plan.fleet
+  require candidate.plan.services.size == @baseline.plan.services.size
   claim identical(self, Choice { ..old self, adopted: @adopted })
   claim @adopted
     == old (if is_within_limit(@baseline.times, candidate.times, @limit)

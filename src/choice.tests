@@ -4,7 +4,7 @@ import ./samples { four_stations, plan_of, service, trips_of }
 // Ten riders go from A to D, and one from B to C. The limit is a minute.
 fn sample() -> Corridor { four_stations(trips_of(4, [(0, 3, 10), (1, 2, 1)])) }
 
-fn any_plan() -> Plan { plan_of([service("xxxx", 5)]) }
+fn any_plan() -> Plan { plan_of([service("xxxx", 4), service("xx.x", 1)]) }
 
 // Makes the estimator say that every journey takes 100 s, apart from these changes in milliseconds.
 fn answer_with(changes: [(Int, Int, Int)]) {

@@ -2,25 +2,46 @@
 // here on their way in.
 import ./corridor { Corridor, Trips, is_square }
 import ./old_module { Express, Loads, Milliseconds, OldModule, Road, Times }
-import ./plan { Buses, Plan }
+import ./plan { Buses, Plan, Service }
 
 pub table WrongAnswer | message: Str {
   old_plan            | "the old module's plan strands riders or doesn't match the fleet"
+  expresses           | "the old module's plan doesn't have the expresses that were given"
   times               | "the old module didn't give one time for each journey"
   loads               | "the old module's loads don't add up to the trips"
 }
 
 // Returns the plan that gives expresses the busiest stations.
 pub fn old_plan(corridor: Corridor, fleet: Buses, expresses: [Express]) -> Plan {
+  // The old rule is asked about these trips, this fleet and these expresses.
+  claim before OldModule.busiest_stations_plan(trips, buses, wanted) {
+    trips == corridor.trips and buses == fleet and wanted == expresses
+  }
+
   claim if succeeds {
     result.fleet == fleet
+      and has_expresses(result.services, expresses)
       and result.station_count == corridor.size()
       and last OldModule.busiest_stations_plan returned services
       and result.services == services
   }
 
   services = OldModule.busiest_stations_plan(corridor.trips, fleet, expresses)
-  Plan.checked(services, corridor.size(), fleet) else fail WrongAnswer.old_plan
+  plan = Plan.checked(services, corridor.size(), fleet) else fail WrongAnswer.old_plan
+  if plan.services[1..].map(as_express) != expresses { fail WrongAnswer.expresses }
+  plan
+}
+
+// After the local come just these expresses, in order, each with its buses and number of stops.
+pub spec fn has_expresses(services: [Service], expresses: [Express]) -> Bool {
+  services.size == 1 + expresses.size and every at, express in expresses {
+    services[at + 1].buses == express.buses
+      and services[at + 1].stops.count(stops_here => stops_here) == express.stop_count
+  }
+}
+
+fn as_express(service: Service) -> Express {
+  Express { stop_count: service.stops.count(stops_here => stops_here), buses: service.buses }
 }
 
 // A plan with its journeys' times. Only `Estimate.of` makes one, so a plan can't be paired with

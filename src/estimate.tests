@@ -27,6 +27,18 @@ test "an old plan that loses a bus or strands a rider is refused" {
   expect old_plan(sample(), 10, []) fails :old_plan
 }
 
+test "an old plan with other expresses than the planner gave is refused" {
+  services: List<Service> = each(
+    [service("xxxx", 10)],
+    [service("xxxx", 5), service("x.xx", 4), service("x..x", 1)],
+    [service("xxxx", 5), service("x.xx", 5)],
+    [service("xxxx", 6), service("x..x", 4)],
+  )
+
+  OldModule.busiest_stations_plan.answer_next(services)
+  expect old_plan(sample(), 10, [Express { stop_count: 3, buses: 4 }]) fails :expresses
+}
+
 test "times that leave out a journey are refused" {
   OldModule.journey_times.answer_next([[0, 1, 1, 1], [1, 0, 1, 1], [1, 1, 0, 1], [1, 1, 1]])
   expect Estimate.of(sample(), plan_of([service("xxxx", 5)])) fails :times

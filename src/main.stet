@@ -4,7 +4,7 @@ import io
 import system
 import ./choice { Choice }
 import ./corridor { Corridor, Seconds, parse_stations, parse_trips }
-import ./estimate { old_plan }
+import ./estimate { has_expresses, old_plan }
 import ./old_module { Express }
 import ./plan { Buses }
 import ./report
@@ -76,6 +76,12 @@ fn choose(corridor: Corridor, options: Options) -> Choice {
       and result.adopted.plan.fleet == options.fleet
       and last old_plan returned plan
       and result.baseline.plan == plan
+  }
+
+  // The old plan has the planner's expresses, and the new one has no more.
+  claim if succeeds {
+    has_expresses(result.baseline.plan.services, options.expresses)
+      and result.adopted.plan.services.size == 1 + options.expresses.size
   }
 
   baseline = old_plan(corridor, options.fleet, options.expresses)
