@@ -14,7 +14,7 @@
 3. My journey never gets longer than under the old plan by more than the planner's limit.
 4. A plan that costs riders more time in total is never adopted.
 5. The old plan and the new one are timed by the same estimator, the planners' own.
-6. The report hides no journey that gains or loses, and its loads account for every rider.
+6. The report hides no journey that gains or loses, and its loads account for every rider. They put nobody on a service that has no buses, and have nobody get on or off where it doesn't stop.
 
 ## Other rules
 - The local stops everywhere, and every service stops at both terminals. The old plan must leave the local a bus.

@@ -1,7 +1,7 @@
 // What the old module says about plans. Nothing is proved about Python, so its answers are checked
 // here on their way in.
 import ./corridor { Corridor, Trips, is_square }
-import ./old_module { Express, Loads, Milliseconds, OldModule, Road, Times }
+import ./old_module { Express, Loads, Milliseconds, OldModule, PerHour, Road, Times }
 import ./plan { Buses, Plan, Service }
 
 pub table WrongAnswer | message: Str {
@@ -9,6 +9,7 @@ pub table WrongAnswer | message: Str {
   expresses           | "the old module's plan doesn't have the expresses that were given"
   times               | "the old module didn't give one time for each journey"
   loads               | "the old module's loads don't add up to the trips"
+  service_loads       | "the old module's loads don't fit a service's buses and stops"
 }
 
 // Returns the plan that gives expresses the busiest stations.
@@ -69,13 +70,20 @@ pub fn Estimate.of(corridor: Corridor, plan: Plan) -> Estimate {
   Estimate { plan, times }
 }
 
-// Returns each service's loads, once it has checked that they account for every rider.
+// Returns each service's loads, once it has checked that they account for every rider, and put
+// none where no bus could carry them.
 pub fn segment_loads(corridor: Corridor, plan: Plan) -> List<Loads> {
+  require plan.station_count == corridor.size()
+
   loads = OldModule.segment_loads(road_of(corridor), corridor.trips, plan.services)
   segments = corridor.size() - 1
   if loads.size != plan.services.size
       or loads.any(one => one.outbound.size != segments or one.inbound.size != segments) {
     fail WrongAnswer.loads
+  }
+
+  for number, service in plan.services {
+    if not fits(loads[number], service) { fail WrongAnswer.service_loads }
   }
 
   for segment in 0..segments {
@@ -94,6 +102,21 @@ pub fn segment_loads(corridor: Corridor, plan: Plan) -> List<Loads> {
   }
 
   loads
+}
+
+fn fits(loads: Loads, service: Service) -> Bool {
+  if not loads.buses.is_finite() or (loads.buses > 0.0) != (service.buses > 0) { return false }
+  can_carry(service, loads.outbound) and can_carry(service, loads.inbound)
+}
+
+// A service with no buses carries nobody, and nobody gets on or off where it doesn't stop.
+fn can_carry(service: Service, riders: [PerHour]) -> Bool {
+  if service.buses == 0 { return riders.all(load => load == 0.0) }
+  for station in 1..riders.size {
+    if not service.stops[station] and riders[station - 1] != riders[station] { return false }
+  }
+
+  true
 }
 
 // The shares are floats, so their sum may be off in its last few digits.

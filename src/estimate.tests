@@ -64,3 +64,33 @@ test "loads that lose a rider, invent one or leave out a segment are refused" {
   OldModule.segment_loads.answer_next([wrong])
   expect segment_loads(sample(), plan_of([service("xxxx", 5)])) fails :loads
 }
+
+// Each segment's sum is right in all of these.
+test "loads that a service couldn't carry are refused" {
+  plan = plan_of([service("xxxx", 5), service("xx.x", 0), service("x..x", 2)])
+  local = Loads { buses: 18.0, outbound: [60.0, 60.0, 60.0], inbound: [7.0, 7.0, 0.0] }
+  idle = Loads { buses: 0.0, outbound: [0.0, 0.0, 0.0], inbound: [0.0, 0.0, 0.0] }
+  express = Loads { ..idle, buses: 9.0, outbound: [30.0, 30.0, 30.0] }
+  OldModule.segment_loads.answer_next([local, idle, express])
+  expect segment_loads(sample(), plan) == [local, idle, express]
+
+  wrong: List<Loads> = each(
+    // Riders are on the service that has no buses.
+    [local, Loads { ..idle, outbound: express.outbound }, Loads { ..idle, buses: 9.0 }],
+    [Loads { ..local, inbound: idle.inbound }, Loads { ..idle, inbound: local.inbound }, express],
+    // Riders get on or off the express where it doesn't stop.
+    [
+      Loads { ..local, outbound: [61.0, 60.0, 60.0] },
+      idle,
+      Loads { ..express, outbound: [29.0, 30.0, 30.0] },
+    ],
+    [Loads { ..local, inbound: idle.inbound }, idle, Loads { ..express, inbound: local.inbound }],
+    // Buses come that the service doesn't have, or its own never come, or there's no end to them.
+    [local, Loads { ..idle, buses: 9.0 }, express],
+    [local, idle, Loads { ..express, buses: 0.0 }],
+    [local, idle, Loads { ..express, buses: F64.infinity() }],
+  )
+
+  OldModule.segment_loads.answer_next(wrong)
+  expect segment_loads(sample(), plan) fails :service_loads
+}
