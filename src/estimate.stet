@@ -55,10 +55,7 @@ pub fn Estimate.of(corridor: Corridor, plan: Plan) -> Estimate {
 
   // The times are the old estimator's, for this plan on this corridor.
   claim before OldModule.journey_times(road, services) {
-    road.running == corridor.stations.running
-      and road.dwell == corridor.dwell
-      and road.layover == corridor.layover
-      and services == plan.services
+    is_road_of(road, corridor) and services == plan.services
   }
 
   claim if succeeds {
@@ -75,6 +72,20 @@ pub fn Estimate.of(corridor: Corridor, plan: Plan) -> Estimate {
 pub fn segment_loads(corridor: Corridor, plan: Plan) -> List<Loads> {
   require plan.station_count == corridor.size()
 
+  // The loads are the old estimator's, for this plan, this corridor and its trips.
+  claim before OldModule.segment_loads(road, trips, services) {
+    is_road_of(road, corridor) and trips == corridor.trips and services == plan.services
+  }
+
+  claim if succeeds {
+    last OldModule.segment_loads returned loads and identical(result, loads)
+  }
+
+  // No rider is lost or invented, and none is put where no bus could carry them.
+  claim if succeeds {
+    are_possible(result, plan) and count_every_rider(result, corridor.trips)
+  }
+
   loads = OldModule.segment_loads(road_of(corridor), corridor.trips, plan.services)
   segments = corridor.size() - 1
   if loads.size != plan.services.size
@@ -87,29 +98,83 @@ pub fn segment_loads(corridor: Corridor, plan: Plan) -> List<Loads> {
   }
 
   for segment in 0..segments {
-    var outbound = 0, inbound = 0
-    for behind in 0..=segment {
-      for ahead in segment + 1..corridor.size() {
-        outbound += corridor.trips[behind][ahead]
-        inbound += corridor.trips[ahead][behind]
-      }
-    }
-
-    if not adds_up(loads.map(one => one.outbound[segment]), outbound)
-        or not adds_up(loads.map(one => one.inbound[segment]), inbound) {
-      fail WrongAnswer.loads
-    }
+    if not segment_adds_up(loads, corridor, segment) { fail WrongAnswer.loads }
   }
 
   loads
 }
 
+spec fn are_possible(loads: [Loads], plan: Plan) -> Bool {
+  loads.size == plan.services.size
+    and every number, service in plan.services { is_possible(loads[number], service) }
+}
+
+spec fn is_possible(loads: Loads, service: Service) -> Bool {
+  loads.buses.is_finite()
+    and (loads.buses > 0.0) == (service.buses >= 1)
+    and could_ride(service, loads.outbound)
+    and could_ride(service, loads.inbound)
+}
+
+// A service with no buses carries nobody, and nobody gets on or off where it doesn't stop.
+spec fn could_ride(service: Service, riders: [F64]) -> Bool {
+  riders.size == service.stops.size - 1
+    and if service.buses == 0 {
+      every load in riders { load == 0.0 }
+    } else {
+      every station in 1..riders.size {
+        service.stops[station] or riders[station - 1] == riders[station]
+      }
+    }
+}
+
+spec fn count_every_rider(loads: [Loads], trips: Trips) -> Bool {
+  every segment in 0..trips.size - 1 { count_segment(loads, trips, segment) }
+}
+
+spec fn count_segment(loads: [Loads], trips: Trips, segment: Int) -> Bool {
+  is_close(loads.map(one => one.outbound.get(segment) else 0.0), outbound_riders(trips, segment))
+    and is_close(
+      loads.map(one => one.inbound.get(segment) else 0.0),
+      inbound_riders(trips, segment),
+    )
+}
+
+spec fn is_close(shares: [F64], riders: Int) -> Bool {
+  0 <= riders <= Int.max_value() and (shares.sum() - F64(riders)).abs() <= 1e-9 * F64(riders)
+}
+
+// A segment runs from the station of the same number to the next.
+spec fn outbound_riders(trips: Trips, segment: Int) -> Int {
+  range_list(0, segment + 1).sum(from => leaving(trips, from, segment, trips.size))
+}
+
+spec fn inbound_riders(trips: Trips, segment: Int) -> Int {
+  range_list(0, segment + 1).sum(to => arriving(trips, to, segment, trips.size))
+}
+
+// The trips from one station to those that are past the segment and before `end`.
+spec fn leaving(trips: Trips, from: Int, segment: Int, end: Int) -> Int {
+  range_list(segment + 1, end).sum(to => trip_count(trips, from, to))
+}
+
+// The same trips, the other way.
+spec fn arriving(trips: Trips, to: Int, segment: Int, end: Int) -> Int {
+  range_list(segment + 1, end).sum(from => trip_count(trips, from, to))
+}
+
+spec fn trip_count(trips: Trips, from: Int, to: Int) -> Int {
+  (trips.get(from) else []).get(to) else 0
+}
+
 fn fits(loads: Loads, service: Service) -> Bool {
+  require loads.outbound.size == service.stops.size - 1, loads.inbound.size == loads.outbound.size
+  claim result == is_possible(loads, service)
+
   if not loads.buses.is_finite() or (loads.buses > 0.0) != (service.buses > 0) { return false }
   can_carry(service, loads.outbound) and can_carry(service, loads.inbound)
 }
 
-// A service with no buses carries nobody, and nobody gets on or off where it doesn't stop.
 fn can_carry(service: Service, riders: [PerHour]) -> Bool {
   if service.buses == 0 { return riders.all(load => load == 0.0) }
   for station in 1..riders.size {
@@ -119,13 +184,58 @@ fn can_carry(service: Service, riders: [PerHour]) -> Bool {
   true
 }
 
+fn segment_adds_up(loads: [Loads], corridor: Corridor, segment: Size) -> Bool {
+  require loads.all(one => segment < one.outbound.size and segment < one.inbound.size)
+  require segment < corridor.size() - 1
+  claim result == count_segment(loads, corridor.trips, segment)
+
+  var outbound = 0, inbound = 0
+  for behind in 0..segment + 1 {
+    invariant outbound
+      == range_list(0, behind).sum(from => leaving(corridor.trips, from, segment, corridor.size()))
+    invariant inbound
+      == range_list(0, behind).sum(to => arriving(corridor.trips, to, segment, corridor.size()))
+
+    spec before = (outbound, inbound)
+    for ahead in segment + 1..corridor.size() {
+      invariant outbound == before.0 + leaving(corridor.trips, behind, segment, ahead)
+      invariant inbound == before.1 + arriving(corridor.trips, behind, segment, ahead)
+
+      outbound += corridor.trips[behind][ahead]
+      inbound += corridor.trips[ahead][behind]
+    }
+  }
+
+  prove outbound >= 0 and inbound >= 0
+  prove outbound == outbound_riders(corridor.trips, segment)
+  prove inbound == inbound_riders(corridor.trips, segment)
+  prove identical(
+    loads.map(one => one.outbound[segment]),
+    loads.map(one => one.outbound.get(segment) else 0.0),
+  )
+  prove identical(
+    loads.map(one => one.inbound[segment]),
+    loads.map(one => one.inbound.get(segment) else 0.0),
+  )
+  adds_up(loads.map(one => one.outbound[segment]), outbound)
+    and adds_up(loads.map(one => one.inbound[segment]), inbound)
+}
+
 // The shares are floats, so their sum may be off in its last few digits.
 fn adds_up(shares: [F64], riders: Int) -> Bool {
+  claim if riders >= 0 { result == is_close(shares, riders) }
+
   (shares.sum() - F64(riders)).abs() <= 1e-9 * F64(riders)
 }
 
 fn road_of(corridor: Corridor) -> Road {
   Road { running: corridor.stations.running, dwell: corridor.dwell, layover: corridor.layover }
+}
+
+pub spec fn is_road_of(road: Road, corridor: Corridor) -> Bool {
+  road.running == corridor.stations.running
+    and road.dwell == corridor.dwell
+    and road.layover == corridor.layover
 }
 
 // Every journey's time, once for each of its riders.
