@@ -84,6 +84,9 @@ fn choose(corridor: Corridor, options: Options) -> Choice {
       and result.adopted.plan.services.size == 1 + options.expresses.size
   }
 
+  claim before search.improve(_, restarts) { restarts == options.restarts }
+  claim if succeeds { last search.improve returned improved and result == improved }
+
   baseline = old_plan(corridor, options.fleet, options.expresses)
   search.improve(Choice.new(corridor, baseline, options.limit), options.restarts)
 }

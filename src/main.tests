@@ -116,6 +116,19 @@ test "a withdrawn express has no stops and no loads" with scenarios {
   })
 }
 
+// No one move from the old plan helps here, so only a restart finds the better plan.
+test "--restarts decides whether the search looks past the nearest plans" with scenarios {
+  with_tool(() => {
+    write_file("trips.csv", "from,to,trips\nHéroes,Alcalá,300\nPrado,Alcalá,900\n")
+    command = "{files} --fleet 10 --express 2:0 --limit 60"
+    expect run_command("{command} --restarts 0").stdout.starts_with("The old plan stays")
+    for restarts in ["--restarts 20", ""] {
+      printed = run_command("{command} {restarts}").stdout
+      expect printed.contains("\nBuses          10              0          5              5\n")
+    }
+  })
+}
+
 test "expresses that don't fit the fleet or the corridor are refused" with scenarios {
   with_tool(() => {
     expect run_command("{files} --fleet 9 --express 2:4 --express 3:5 --limit 0")

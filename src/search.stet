@@ -26,6 +26,9 @@ pub fn improve(take choice: Choice, restarts: Size) -> Choice {
   claim if succeeds { has_same_terms(result, old choice) }
   claim before Estimate.of(corridor, _) { corridor == (old choice).corridor }
 
+  // It restarts as often as it's asked to.
+  claim if succeeds { Search.shake.calls.size == restarts }
+
   start = copy choice.adopted.plan
   simple = simple_moves(start.services.size, start.station_count, start.fleet)
   every_move = simple + trades(start.services.size, start.station_count)
