@@ -80,6 +80,37 @@ test "on a small corridor, it finds the best of all plans with one express" {
   expect cost(corridor, before, found, limit) == costs.min()
 }
 
+// Returns every stopping pattern on six stations.
+fn patterns_of_six() -> List<Text> {
+  List.filled_by(16, mask => "x{mask.to_radix(2, 4).replace("1", "x").replace("0", ".")}x")
+}
+
+// Two expresses can't carry every trip between them unless one is a local, so the local has a bus.
+test "on a small corridor, it finds the best of all plans with two expresses" {
+  set_time_limit(120s)
+  corridor = random_corridor(u64(each(0..6)), 6)
+  limit = each(u32(30), 600)
+  expresses = [Express { stop_count: 3, buses: 3 }, Express { stop_count: 4, buses: 3 }]
+  baseline = old_plan(corridor, 12, expresses)
+  before = times_of(corridor, baseline.services)
+  patterns = patterns_of_six()
+  var costs = List<Int>()
+  for at, one in patterns {
+    for other in patterns[at + 1..] {
+      for first in 0..12 {
+        for second in 0..12 - first {
+          local = service("xxxxxx", u32(12 - first - second))
+          services = [local, service(one, u32(first)), service(other, u32(second))]
+          if cost(corridor, before, services, limit) is some(total) { costs.push(total) }
+        }
+      }
+    }
+  }
+
+  found = improve(Choice.new(corridor, baseline, limit), 100).adopted.plan.services
+  expect cost(corridor, before, found, limit) == costs.min()
+}
+
 type StationCount = Int where 2 <= it <= 6
 type Expresses = List<(u8, u8)> where 1 <= it.size <= 3
 
@@ -96,6 +127,11 @@ test "the adopted plan keeps the rules" (
   baseline = old_plan(corridor, fleet, expresses)
   found = improve(Choice.new(corridor, baseline, limit), 1).adopted.plan.services
   expect found.sum(one => Int(one.buses)) == fleet
+  expect found.size == 1 + expresses.size and found[0].stops.all(stops => stops)
+
+  // A new plan doesn't run the same stops under two names.
+  patterns = found.filter(one => one.buses > 0).map(one => one.stops)
+  expect found == baseline.services or Set.of(patterns).size == patterns.size
 
   // The estimator raises an error for a trip that has no service.
   before = times_of(corridor, baseline.services)
