@@ -4,11 +4,40 @@ import io
 import system
 import ./choice { Choice }
 import ./corridor { Corridor, Seconds, parse_stations, parse_trips }
-import ./estimate { has_expresses, old_plan }
-import ./old_module { Express }
+import ./estimate { has_expresses, is_road_of, old_plan }
+import ./old_module { Express, OldModule }
 import ./plan { Buses }
 import ./report
 import ./search
+
+// Whoever calls the old module, it's only ever asked about what the planner gave.
+claim before OldModule.busiest_stations_plan(trips, fleet, expresses) {
+  last read_corridor(options) returned corridor
+    and trips == corridor.trips
+    and fleet == options.fleet
+    and expresses == options.expresses
+}
+
+claim before OldModule.journey_times(road, _) {
+  last read_corridor returned corridor and is_road_of(road, corridor)
+}
+
+claim before OldModule.segment_loads(road, trips, services) {
+  last read_corridor returned corridor
+    and is_road_of(road, corridor)
+    and trips == corridor.trips
+    and last choose returned choice
+    and (services == choice.baseline.plan.services or services == choice.adopted.plan.services)
+}
+
+// The plan is chosen for the command line's options, and the corridor that they name.
+claim before read_corridor(options) {
+  any cli.read<Options>(_, _, _, _, _) returned given { given == options }
+}
+
+claim before choose(corridor, options) {
+  last read_corridor(given) returned as_read and corridor == as_read and options == given
+}
 
 // Chooses where a corridor's express buses stop, and how to share its fleet, by riders' total time.
 data Options {
@@ -45,6 +74,15 @@ fn read_text(file: cli.File) -> Text {
 }
 
 fn read_corridor(options: Options) -> Corridor {
+  claim if succeeds {
+    result.dwell == options.dwell
+      and result.layover == options.layover
+      and last parse_stations returned stations
+      and result.stations == stations
+      and last parse_trips returned trips
+      and result.trips == trips
+  }
+
   stations_text = read_text(options.stations)
   trips_text = read_text(options.trips)
   stations = parse_stations(stations_text) catch e {
@@ -92,6 +130,12 @@ fn choose(corridor: Corridor, options: Options) -> Choice {
 }
 
 fn run(options: Options) {
+  // What's printed is the whole report on the plan that was chosen, and nothing else.
+  claim before report.render(choice) { last choose returned chosen and choice == chosen }
+  claim if succeeds {
+    last report.render returned text and io.printed() == text.bytes
+  }
+
   corridor = read_corridor(options)
   check_stop_counts(options.expresses, corridor.size())
   text = report.render(choose(corridor, options)) catch e {

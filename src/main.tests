@@ -179,3 +179,13 @@ test "a wrong answer from the old module ends the run with no report" with scena
     }
   })
 }
+
+test "wrong loads end the run with no report, though the plan is chosen" with scenarios {
+  with_tool(() => {
+    OldModule.segment_loads.answer_next([])
+    expect run_command("{files} --fleet 9 --express 2:4 --limit 0") == CommandResult {
+      exit_code: 1,
+      stderr: "express-stops: the old module's loads don't add up to the trips\n",
+    }
+  })
+}

@@ -20,3 +20,11 @@ code=0
 plan lost.csv --fleet 9 --express 2:4 --limit 0 2> err || code=$?
 test "$code" = 2
 grep -q 'lost.csv: no such file or folder' err
+
+# A report that couldn't be written doesn't pass for a finished one.
+if [ -w /dev/full ]; then
+  code=0
+  plan "$example/trips.csv" --fleet 9 --express 2:4 --limit 0 --restarts 0 > /dev/full 2> err || code=$?
+  test "$code" = 3
+  grep -q 'the output is incomplete' err
+fi
