@@ -15,6 +15,9 @@ pub fn changed_journeys(choice: Choice) -> List<Journey> {
 
   claim every journey in result { is_true_change(choice, journey) }
 
+  // None is listed twice, so none of its riders is counted twice.
+  claim has_no_repeats(result)
+
   var journeys = List<Journey>()
   for from, row in choice.corridor.trips {
     for to, riders in row {
@@ -23,6 +26,12 @@ pub fn changed_journeys(choice: Choice) -> List<Journey> {
       }
 
       invariant every done in 0..to { is_covered(choice, journeys, from, done) }
+
+      invariant every journey in journeys {
+        journey.from < from or (journey.from == from and journey.to < to)
+      }
+
+      invariant has_no_repeats(journeys)
 
       before = choice.baseline.times[from][to]
       after = choice.adopted.times[from][to]
@@ -36,6 +45,14 @@ pub fn changed_journeys(choice: Choice) -> List<Journey> {
 spec fn is_covered(choice: Choice, journeys: [Journey], from: Int, to: Int) -> Bool {
   choice.baseline.times[from][to] == choice.adopted.times[from][to]
     or any journey in journeys { journey.from == from and journey.to == to }
+}
+
+spec fn has_no_repeats(journeys: [Journey]) -> Bool {
+  every later in 0..journeys.size {
+    every earlier in 0..later {
+      journeys[earlier].from != journeys[later].from or journeys[earlier].to != journeys[later].to
+    }
+  }
 }
 
 spec fn is_true_change(choice: Choice, journey: Journey) -> Bool {

@@ -8,6 +8,21 @@ import ./old_module { Loads }
 import ./plan { Plan, Service }
 
 pub fn render(choice: Choice) -> Text {
+  // Each table of loads is for the plan that it names.
+  claim before loads(corridor, age, plan) {
+    corridor == choice.corridor
+      and ((age == "Old" and plan == choice.baseline.plan)
+        or (age == "New" and plan == choice.adopted.plan))
+  }
+
+  // A new plan has both tables of journeys, and they leave out none that loses or gains.
+  claim if succeeds and choice.adopted != choice.baseline {
+    last changed_journeys(of) returned changed
+      and of == choice
+      and is_tabled("lose", changed.filter(journey => journey.after > journey.before))
+      and is_tabled("gain", changed.filter(journey => journey.after < journey.before))
+  }
+
   var sections: List<Text> = [summary(choice), patterns(choice)]
   for (age, plan) in plans(choice) { sections.push(loads(choice.corridor, age, plan)) }
   if choice.adopted != choice.baseline {
@@ -18,6 +33,10 @@ pub fn render(choice: Choice) -> Text {
   }
 
   sections.join("\n")
+}
+
+spec fn is_tabled(verb: Str, journeys: [Journey]) -> Bool {
+  any journey_table(title, listed, _) returned _ { title == verb and listed == journeys }
 }
 
 // Returns the old plan, and the new one if there is one.
