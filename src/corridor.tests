@@ -13,6 +13,67 @@ test "a spreadsheet's byte-order mark, semicolons and extra columns are accepted
   expect parse_stations(text) == Stations { names, running: [90, 75] }
 }
 
+type Separator = comma | semicolon | tab | bar
+type Running = u32 where it >= 1
+type Gaps = List<Running> where 1 <= it.size <= 5
+
+// Some names have a separator or a quote in them, and some differ only by case or an accent.
+const odd_names: List<Text> = [
+  "Héroes",
+  "Heroes",
+  "héroes",
+  "Calle 85, sur",
+  "a;b|c",
+  `El "Virrey"`,
+]
+
+fn csv_line(cells: [Text], separator: Separator) -> Text {
+  quoted = cells.map(cell => {
+    if cell.find_in(ascii_set(",;|\"")) is none { cell } else { "\"{cell.replace(`"`, `""`)}\"" }
+  })
+
+  quoted.join([",", ";", "\t", "|"][Int(separator)]) + "\n"
+}
+
+test "a corridor that's written with any separator reads back the same" (
+  running: Gaps,
+  counts: List<(u8, u8, u32)>,
+  first_name: u8,
+  separator: Separator,
+) {
+  size = running.size + 1
+  written = List.filled_by(size, at => odd_names[(at + first_name) % odd_names.size])
+  var stations_text = csv_line(["station", "seconds"], separator)
+  for at, name in written {
+    stations_text.add(csv_line([name, if at == 0 { "" } else { "{running[at - 1]}" }], separator))
+  }
+
+  read = parse_stations(stations_text)
+  expect read.names == written and read.running == running.map(seconds => u32(seconds))
+
+  var rows = Map.of_pairs([((1, 0), u32.max_value())])
+  for (from, to, riders) in counts {
+    if from % size != to % size { rows[(from % size, to % size)] = riders }
+  }
+
+  var trips_text = csv_line(["from", "to", "trips"], separator)
+  for (from, to), riders in rows {
+    trips_text.add(csv_line([written[from], written[to], "{riders}"], separator))
+  }
+
+  expect parse_trips(trips_text, written)
+    == List.filled_by(size, from => List.filled_by(size, to => rows.get((from, to)) else 0))
+}
+
+test "a running time that isn't a plain whole number is refused" {
+  seconds = each("-1", "2.5", "1.000", "1:30", "4294967296")
+  expect stations("A,\nB,{seconds}\n") fails csv.RecordError { line: 3, .. }
+}
+
+test "a count with a comma in it is refused, and not cut short" {
+  expect trips("Héroes,Virrey,1,500\n") fails csv.ParseError { line: 2, .. }
+}
+
 test "a mistake in the stations is refused with its line" {
   expect stations("A,\n") fails BadRow { line: 2, mistake: :too_few_stations }
   expect stations("") fails BadRow { line: 1, mistake: :too_few_stations }
