@@ -156,6 +156,15 @@ test "a missing or malformed option is refused" with scenarios {
   })
 }
 
+test "the defaults are the README's" with scenarios {
+  with_tool(() => {
+    help = run_command("--help").stdout.lines()
+    for (option, value) in [("--dwell", 45), ("--layover", 180), ("--restarts", 100)] {
+      expect help.any(line => line.contains(option) and line.ends_with("({value} by default)"))
+    }
+  })
+}
+
 test "a problem in a file is reported with the file's name" with scenarios {
   with_tool(() => {
     options = "--fleet 9 --express 2:4 --limit 0"

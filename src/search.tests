@@ -111,6 +111,49 @@ test "on a small corridor, it finds the best of all plans with two expresses" {
   expect cost(corridor, before, found, limit) == costs.min()
 }
 
+// Returns each plan that differs by a stop, by a stop moved to another station or by a bus.
+fn neighbors(services: [Service]) -> List<List<Service>> {
+  var found = List<List<Service>>()
+  last_station = services[0].stops.size - 1
+  for express in 1..services.size {
+    for one in 1..last_station {
+      var toggled = copy services
+      toggled[express].stops[one] = not services[express].stops[one]
+      found.push(toggled)
+      for other in 1..one {
+        var moved = copy services
+        moved[express].stops.swap(one, other)
+        found.push(moved)
+      }
+    }
+  }
+
+  for from, giver in services {
+    // The local keeps a bus, so that every trip has a time.
+    if giver.buses <= (if from == 0 { 1 } else { 0 }) { continue }
+    for to in 0..services.size {
+      var shared_out = copy services
+      shared_out[from].buses -= 1
+      shared_out[to].buses += 1
+      found.push(shared_out)
+    }
+  }
+
+  found
+}
+
+// These corridors have too many plans to try them all.
+test "even with no restarts, no small change improves the adopted plan" {
+  corridor = random_corridor(u64(each(0..16)), 11)
+  limit = each(u32(20), 90)
+  expresses = [Express { stop_count: 4, buses: 20 }, Express { stop_count: 7, buses: 20 }]
+  baseline = old_plan(corridor, 60, expresses)
+  before = times_of(corridor, baseline.services)
+  found = improve(Choice.new(corridor, baseline, limit), 0).adopted.plan.services
+  expect cost(corridor, before, found, limit)
+    == neighbors(found).filter_map(services => cost(corridor, before, services, limit)).min()
+}
+
 type StationCount = Int where 2 <= it <= 6
 type Expresses = List<(u8, u8)> where 1 <= it.size <= 3
 
