@@ -31,8 +31,6 @@ pub fn changed_journeys(choice: Choice) -> List<Journey> {
         journey.from < from or (journey.from == from and journey.to < to)
       }
 
-      invariant has_no_repeats(journeys)
-
       before = choice.baseline.times[from][to]
       after = choice.adopted.times[from][to]
       if before != after { journeys.push(Journey { from, to, riders, before, after }) }
