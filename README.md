@@ -25,7 +25,7 @@ Then come both plans' stopping patterns and buses, their loads on each segment i
 | `--layover SECONDS` | How long a bus stands at each terminal. The default is 180. |
 | `--restarts N` | How many times the search shakes its best plan and tries again. The default is 100. |
 
-The example takes about 5 seconds, 23 stations with two expresses about 20, and 40 stations with three about 3 minutes. Fewer restarts are quicker. The exit code is 0 with a report, 2 for bad input, 1 if the Python's answer fails a check, and 3 if the output couldn't be written.
+The example takes about 5 seconds, 23 stations with two expresses about 20, and 40 stations with three about 3 minutes. Fewer restarts are quicker. The exit code is 0 with a report, 2 for bad input, 1 if the Python's answer fails a check, 3 if the output couldn't be written, and 101 if the Python crashes or gives a number that's out of range.
 
 ## The estimator
 A service's frequency is its buses divided by its round trip, so skipping stops also brings its buses round more often. Riders take the first bus among the services worth taking, and wait half the gap between those buses. Nobody changes buses, and **crowding isn't counted, so read the "per bus" columns before using a plan.**
@@ -35,15 +35,33 @@ These hold for the adopted plan, whatever the search tries and whatever Python a
 
 - Every trip is possible on one service that has a bus.
 - The buses add up exactly to `--fleet`.
+- The local stops everywhere, and every service stops at both terminals. A new plan may leave the local no buses, but only if the expresses carry every trip.
+- There are no more expresses than were given. In the old plan, each has the buses and the number of stops that were given.
 - No journey is longer than under the old plan by more than `--limit`.
 - A new plan has less total passenger time than the old one. A plan that's considered, keeps these rules and beats the best so far is always adopted.
-- A plan's times are the ones that the old module gave for that plan's services, and every plan, old or new, is timed on the same corridor.
-- The list of changed journeys that the report draws on has every journey whose time changed, with its riders and both times, and no other.
+
+These hold for the run as a whole.
+
+- The old rule is asked about the trips that were read, and the command line's fleet and expresses.
+- A plan's times are the ones that the old module gave for that plan's services. Every plan is timed with the running times that were read, `--dwell` and `--layover`.
+- A plan's loads are the ones that the old module gave for that plan's services, on that same corridor, with the trips that were read.
+- The search restarts exactly `--restarts` times.
+- The report is made from the plan that the search returned, and a run that succeeds prints all of it.
+- With a new plan, each journey whose time changed is passed once to the table of losses or of gains, whichever fits, with its riders and both times. No other journey is.
+
+The proofs stop at the Python, at the text of the two files, and at the text of the report. They don't say that a run succeeds, or that the search finds anything.
 
 ## What's checked on every run
-The loads on each segment add up to the trips that cross it.
+The run ends with no report if one of these fails. It's proved that no old plan or loads get past them.
+
+- The old plan keeps the first four rules above.
+- The loads on each segment add up to the trips that cross it in that direction, to one part in a billion.
+- A service with no buses carries nobody, and no service's load changes at a station that it skips.
+- A service's buses an hour are finite, and are above zero just when it has buses.
 
 ## What's only tested
-- The Python: the old rule, the estimator, how loads divide between services, and the conversion to milliseconds.
-- Reading the input, and printing the report. One script reads a 40-station report back and checks it against the old module.
-- How good the search is. It finds the best of all plans on the small corridors in the tests, but may miss the best on others.
+- The Python. Times, each service's share of the riders and its buses an hour are compared with a slow model in exact fractions, ties included. The old rule's ranking is tried on random trips, and the conversion to milliseconds on examples.
+- Reading the command line and the files, with each separator.
+- The report's text: its patterns, loads, riders per bus, journeys and totals. Scripts read the whole report back and check it against the old module, on 61 short corridors and one of 40 stations.
+- That a new plan merges services with the same stops, and that the same input gives the same plan.
+- How good the search is. It finds the best of all plans on the tests' corridors of seven stations with one express, and of six with two. On those of eleven, no change of one stop or one bus improves its plan. It may miss the best on others, and with three expresses it's never compared with the best.
