@@ -23,6 +23,9 @@ pub fn render(choice: Choice) -> Text {
       and is_tabled("gain", changed.filter(journey => journey.after < journey.before))
   }
 
+  // There is no third, in which a journey could be listed again.
+  claim journey_table.calls.size <= 2
+
   var sections: List<Text> = [summary(choice), patterns(choice)]
   for (age, plan) in plans(choice) { sections.push(loads(choice.corridor, age, plan)) }
   if choice.adopted != choice.baseline {
