@@ -106,6 +106,29 @@ test "a new plan is printed with its loads, and the journeys that gain or lose" 
   })
 }
 
+// Moving a bus to the express costs the local's riders just what it saves the express's in the
+// first case, and 0.35 s more in the second. With each time rounded to a millisecond, both seem to
+// save.
+test "a plan that only saves time after rounding isn't adopted" with scenarios {
+  (local, express, short_trips, long_trips) = each((2, 11, 10, 825), (3, 19, 20, 1583))
+  with_tool(() => {
+    rows = "Virrey,Prado,{short_trips}\nHéroes,Alcalá,{long_trips}\n"
+    write_file("trips.csv", "from,to,trips\n{rows}")
+    outcome = run_command("{files} --fleet {local + express} --express 2:{express} --limit 600")
+    expect outcome.stdout.starts_with("The old plan stays")
+  })
+}
+
+// The local's wait is 648 s divided by its buses. From 37 buses to 35, it grows by 1.0008 s.
+test "a plan that's only within the limit after rounding gives way to one that is" with scenarios {
+  with_tool(() => {
+    write_file("stations.csv", "station,seconds\nA,\nB,118\nC,116\nD,144\n")
+    write_file("trips.csv", "from,to,trips\nA,D,900\n")
+    printed = run_command("stations.csv trips.csv --fleet 47 --express 2:10 --limit 1").stdout
+    expect printed.lines().any(line => line.words().list() == ["Buses", "37", "10", "36", "11"])
+  })
+}
+
 test "a withdrawn express has no stops and no loads" with scenarios {
   with_tool(() => {
     write_file("trips.csv", "from,to,trips\nVirrey,Prado,36\n")
