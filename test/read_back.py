@@ -8,6 +8,7 @@ import sys
 
 sys.path.insert(0, os.path.join(os.path.dirname(os.path.abspath(__file__)), "..", "legacy"))
 from express_plan import Service, buses_an_hour, busiest_stations_plan, journey_times, segment_loads
+from test_express_plan import best_choice
 
 ROUNDING = 0.001  # The program keeps times to the millisecond,
 PRINTED = 0.05 + ROUNDING  # and prints them to a tenth of a second.
@@ -37,14 +38,23 @@ def checked_plans(road, trips, fleet, expresses, limit, restarts):
     assert len(set(patterns_run)) == len(patterns_run)
     check_loads(new_loads, "New", road, trips, new_plan)
 
+    changes = exact_changes(road, old_plan, new_plan)
+    assert max(changes.values()) <= limit, "a journey worsens beyond the limit"
+    assert sum(trips[a][b] * change for (a, b), change in changes.items()) < 0, "the new plan saves no time"
+
     new = journey_times(road, new_plan)
-    assert all(new[a][b] - old[a][b] <= limit + ROUNDING for a, b in pairs(trips))
     before, after = hours(trips, old), hours(trips, new)
     assert summary.startswith("A new plan is adopted") and after < before
     check_figures(summary, [before - after, 100 * (before - after) / before, after, before])
     check_journeys(losses, "lose", 1, trips, old, new)
     check_journeys(gains, "gain", -1, trips, old, new)
     return old_plan, new_plan
+
+
+def exact_changes(road, old_plan, new_plan):
+    """Returns how much longer each journey gets, by the slow model in exact fractions."""
+    journeys = itertools.permutations(range(len(road.running) + 1), 2)
+    return {(a, b): best_choice(road, new_plan, a, b)[0] - best_choice(road, old_plan, a, b)[0] for a, b in journeys}
 
 
 def run(road, trips, fleet, expresses, limit, restarts):
