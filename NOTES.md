@@ -20,11 +20,11 @@
 - The local stops everywhere, and every service stops at both terminals. The old plan must leave the local a bus.
 - The old rule ranks stations by riders getting on and off, and a tie goes to the earlier station.
 - Riders let a slower bus pass if its ride takes exactly as long as waiting for the faster ones and riding them.
-- A plan that only ties with the old one isn't adopted.
+- A plan that only ties with the old one isn't adopted. Each journey's change is rounded up to a millisecond for this, so a plan that saves less than a millisecond a rider may count as a tie.
 - The search may withdraw an express, which is then shown with 0 buses and no stops. It never runs more expresses than were given. In a new plan, services with the same stops are merged into the first of them.
 - The same input always gives the same plan.
-- A journey may worsen by exactly the limit.
-- Journeys are listed for each direction, largest change first, even those with no riders. A change of under 0.05 s prints as +0.0 or -0.0.
+- A journey may worsen by exactly the limit, and by no fraction more.
+- Journeys are listed for each direction, largest change first, even those with no riders. A change of under 0.05 s prints as +0.0 or -0.0, and one of under a millisecond may not be listed.
 - Files are UTF-8, and may use commas, semicolons, tabs or bars. Spaces around a cell and extra columns are ignored. Otherwise a station's name has to match exactly.
 - Counts, buses and seconds are whole numbers up to 4,294,967,295. Running times are at least 1 s.
 - A station or a pair that's listed twice, trips from a station to itself, and a trips file with no rows are refused.

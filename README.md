@@ -31,19 +31,19 @@ The example takes about 5 seconds, 23 stations with two expresses about 20, and 
 A service's frequency is its buses divided by its round trip, so skipping stops also brings its buses round more often. Riders take the first bus among the services worth taking, and wait half the gap between those buses. Nobody changes buses, and **crowding isn't counted, so read the "per bus" columns before using a plan.**
 
 ## What's proved
-These hold for the adopted plan, whatever the search tries and whatever Python answers. Each proposed plan is checked as the program runs, and the proofs show that the checks are right and can't be skipped. Times are the estimator's, to the millisecond.
+These hold for the adopted plan, whatever the search tries and whatever Python answers. Each proposed plan is checked as the program runs, and the proofs show that the checks are right and can't be skipped. Times are the estimator's, to the millisecond. The limit and the total also hold of each journey's change as Python gives it, which is worked out in exact fractions and rounded up, so rounding lets no plan through.
 
 - Every trip is possible on one service that has a bus.
 - The buses add up exactly to `--fleet`.
 - The local stops everywhere, and every service stops at both terminals. A new plan may leave the local no buses, but only if the expresses carry every trip.
 - There are no more expresses than were given. In the old plan, each has the buses and the number of stops that were given.
 - No journey is longer than under the old plan by more than `--limit`.
-- A new plan has less total passenger time than the old one. A plan that's considered, keeps these rules and beats the best so far is always adopted.
+- A new plan has less total passenger time than the old one. A plan that's considered, keeps these rules by both measures and beats the best so far is always adopted.
 
 These hold for the run as a whole.
 
 - The old rule is asked about the trips that were read, and the command line's fleet and expresses.
-- A plan's times are the ones that the old module gave for that plan's services. Every plan is timed with the running times that were read, `--dwell` and `--layover`.
+- A plan's times and changes are the ones that the old module gave for that plan's services. Every plan is timed with the running times that were read, `--dwell` and `--layover`.
 - A plan's loads are the ones that the old module gave for that plan's services, on that same corridor, with the trips that were read.
 - The search restarts exactly `--restarts` times.
 - The report is made from the plan that the search returned, and a run that succeeds prints all of it.
@@ -60,7 +60,7 @@ The run ends with no report if one of these fails. It's proved that no old plan 
 - A service's buses an hour are finite, and are above zero just when it has buses.
 
 ## What's only tested
-- The Python. Times, each service's share of the riders and its buses an hour are compared with a slow model in exact fractions, ties included. The old rule's ranking is tried on random trips, and the conversion to milliseconds on examples.
+- The Python. Times, each service's share of the riders and its buses an hour are compared with a slow model in exact fractions, ties included. The old rule's ranking is tried on random trips, and the conversion to milliseconds on examples. On 80 close calls, and in the scripts below, that model also confirms that the printed plan keeps the limit and saves time.
 - Reading the command line and the files, with each separator.
 - The report's text: its patterns, loads, riders per bus, journeys and totals. Scripts read the whole report back and check it against the old module, on 61 short corridors and one of 40 stations.
 - That a new plan merges services with the same stops, and that the same input gives the same plan.

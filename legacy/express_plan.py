@@ -45,7 +45,10 @@ def busiest_stations_plan(trips, fleet, expresses):
 
 
 def journey_times(road, plan):
-    """Returns times[a][b], the average wait plus the average ride from a to b."""
+    """Returns times[a][b], the average wait plus the average ride from a to b.
+
+    They're floats, unless the road's layover is a Fraction. Then they're exact, and slower.
+    """
     timetables = _timetables(road, plan)
     count = len(road.running) + 1
     times = [[0.0] * count for _ in range(count)]
@@ -106,12 +109,12 @@ def _choose(timetables, a, b):
         raise NoService(a, b)
     rides.sort()
 
-    time, boarded, frequency, weighted_rides = None, [], 0.0, 0.0
+    time, boarded, frequency, weighted_rides = None, [], 0, 0
     for ride, timetable in rides:
         if boarded and ride >= time * (1 - _TIE):
             break
         boarded.append(timetable)
         frequency += timetable.frequency
         weighted_rides += timetable.frequency * ride
-        time = (0.5 + weighted_rides) / frequency
+        time = (1 + 2 * weighted_rides) / (2 * frequency)
     return time, boarded

@@ -130,6 +130,14 @@ class Estimator(unittest.TestCase):
             for a, b in itertools.permutations(range(len(trips)), 2):
                 self.assertAlmostEqual(times[a][b], float(best_choice(road, plan, a, b)[0]))
 
+    def test_times_are_exact_if_the_layover_is_a_fraction(self):
+        rng = random.Random(6)
+        for _ in range(200):
+            road, trips, plan = random_case(rng)
+            times = journey_times(road._replace(layover=Fraction(road.layover)), plan)
+            for a, b in itertools.permutations(range(len(trips)), 2):
+                self.assertEqual(times[a][b], best_choice(road, plan, a, b)[0])
+
     def test_loads_account_for_every_rider(self):
         rng = random.Random(2)
         for _ in range(200):

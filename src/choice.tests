@@ -1,4 +1,5 @@
-import ./old_module { OldModule }
+import ./old_module { Changes, Express, Loads, OldModule, Road }
+import ./plan { Buses, Service }
 import ./samples { four_stations, plan_of, service, trips_of }
 
 // Ten riders go from A to D, and one from B to C. The limit is a minute.
@@ -6,11 +7,41 @@ fn sample() -> Corridor { four_stations(trips_of(4, [(0, 3, 10), (1, 2, 1)])) }
 
 fn any_plan() -> Plan { plan_of([service("xxxx", 4), service("xx.x", 1)]) }
 
-// Makes the estimator say that every journey takes 100 s, apart from these changes in milliseconds.
+// Says that every journey takes 100 s, apart from these (from, to, change in milliseconds).
+shared type FakeModule { rounded: List<(Int, Int, Int)> = [], exact: List<(Int, Int, Int)> = [] }
+
+FakeModule is OldModule {
+  fn journey_times(self, _road: Road, _services: [Service]) -> Times {
+    var times: Times = List.filled(4, [100_000, 100_000, 100_000, 100_000])
+    for (from, to, change) in @rounded { times[from][to] += change }
+    times
+  }
+
+  fn journey_changes(self, _road: Road, _before: [Service], _after: [Service]) -> Changes {
+    var changes: Changes = List.filled(4, [0, 0, 0, 0])
+    for (from, to, change) in @exact { changes[from][to] = change }
+    changes
+  }
+
+  fn busiest_stations_plan(
+    self,
+    _trips: Trips,
+    _fleet: Buses,
+    _expresses: [Express],
+  ) -> List<Service> {
+    panic("a Choice is given its old plan")
+  }
+
+  fn segment_loads(self, _road: Road, _trips: Trips, _services: [Service]) -> List<Loads> {
+    panic("a Choice doesn't look at loads")
+  }
+}
+
+with OldModule = FakeModule {}
+
 fn answer_with(changes: [(Int, Int, Int)]) {
-  var times: Times = List.filled(4, [100_000, 100_000, 100_000, 100_000])
-  for (from, to, change) in changes { times[from][to] += change }
-  OldModule.journey_times.answer_next(times)
+  OldModule.rounded = changes
+  OldModule.exact = changes
 }
 
 fn new_choice() -> Choice {
@@ -61,4 +92,20 @@ test "beating the old plan isn't enough once a better one is adopted" {
   var choice = new_choice()
   expect choice.adopts([(0, 3, -2000)])
   expect not choice.adopts([(0, 3, -1000)])
+}
+
+test "a plan that only seems to keep the limit is refused, and the search is told that it's over" {
+  var choice = new_choice()
+  OldModule.rounded = [(0, 3, -50_000), (1, 2, 60_000)]
+  OldModule.exact = [(0, 3, -50_000), (1, 2, 60_001)]
+  expect choice.consider(Estimate.of(sample(), any_plan())).excess == 1
+  expect choice.adopted == choice.baseline
+}
+
+test "a plan that only seems to save time is refused" {
+  var choice = new_choice()
+  OldModule.rounded = [(0, 3, -1001), (1, 2, 10_000)]
+  OldModule.exact = [(0, 3, -1000), (1, 2, 10_000)]
+  _ = choice.consider(Estimate.of(sample(), any_plan()))
+  expect choice.adopted == choice.baseline
 }

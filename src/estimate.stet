@@ -1,7 +1,7 @@
 // What the old module says about plans. Nothing is proved about Python, so its answers are checked
 // here on their way in.
 import ./corridor { Corridor, Trips, is_square }
-import ./old_module { Express, Loads, Milliseconds, OldModule, PerHour, Road, Times }
+import ./old_module { Changes, Express, Loads, OldModule, PerHour, Road, Times }
 import ./plan { Buses, Plan, Service }
 
 pub table WrongAnswer | message: Str {
@@ -65,6 +65,35 @@ pub fn Estimate.of(corridor: Corridor, plan: Plan) -> Estimate {
   times = OldModule.journey_times(road_of(corridor), plan.services)
   if not is_square(times, plan.station_count) { fail WrongAnswer.times }
   Estimate { plan, times }
+}
+
+// How each journey changes from one plan to another. Two Estimates can't settle a close call, since
+// their times are rounded, and this can. It's much slower to make.
+pub type Comparison {
+  pub readonly before: Plan,
+  pub readonly after: Plan,
+  pub readonly changes: Changes,
+}
+  claim is_square(@changes, @after.station_count)
+
+pub fn Comparison.of(corridor: Corridor, before: Plan, after: Plan) -> Comparison {
+  require before.station_count == corridor.size(), after.station_count == corridor.size()
+
+  // The changes are the old estimator's, from the first plan to the second on this corridor.
+  claim before OldModule.journey_changes(road, from, to) {
+    is_road_of(road, corridor) and from == before.services and to == after.services
+  }
+
+  claim if succeeds {
+    result.before == before
+      and result.after == after
+      and last OldModule.journey_changes returned changes
+      and result.changes == changes
+  }
+
+  changes = OldModule.journey_changes(road_of(corridor), before.services, after.services)
+  if not is_square(changes, after.station_count) { fail WrongAnswer.times }
+  Comparison { before, after, changes }
 }
 
 // Returns each service's loads, once it has checked that they account for every rider, and put
@@ -239,7 +268,7 @@ pub spec fn is_road_of(road: Road, corridor: Corridor) -> Bool {
 }
 
 // Every journey's time, once for each of its riders.
-pub spec fn passenger_time(trips: Trips, times: Times) -> Int {
+pub spec fn passenger_time(trips: Trips, times: [List<Int>]) -> Int {
   range_list(0, trips.size).sum(from => time_from(trips[from], times.get(from) else []))
 }
 
@@ -258,7 +287,18 @@ pub fn Estimate.total(self, trips: Trips) -> i128 {
   total
 }
 
-fn total_from(trips: [u32], times: [Milliseconds]) -> i128 {
+// Returns the most that the second plan adds to that total, which is negative if it saves time.
+pub fn Comparison.total(self, trips: Trips) -> i128 {
+  require is_square(trips, @after.station_count)
+  claim result == passenger_time(trips, @changes)
+
+  var total: i128 = 0
+  for from, row in trips { total += total_from(row, @changes[from]) }
+
+  total
+}
+
+fn total_from(trips: [u32], times: [Int]) -> i128 {
   require trips.size == times.size
   claim result == time_from(trips, times)
 

@@ -22,6 +22,20 @@ test "dividing a service's buses between two names changes no time" {
   expect divided.times == whole.times
 }
 
+// The local's wait goes from 500/3 s to 250 s, and the express's from 400/19 s to 20 s.
+test "a change is rounded up, whether it's a loss or a gain" {
+  before = plan_of([service("xxxx", 3), service("x..x", 19)])
+  after = plan_of([service("xxxx", 2), service("x..x", 20)])
+  expect Comparison.of(sample(), before, after).changes[0] == [0, 83_334, 83_334, -1052]
+  expect Comparison.of(sample(), after, before).changes[0] == [0, -83_333, -83_333, 1053]
+}
+
+test "changes that leave out a journey are refused" {
+  plan = plan_of([service("xxxx", 5)])
+  OldModule.journey_changes.answer_next([[0, 1, 1, 1], [1, 0, 1, 1], [1, 1, 0, 1], [1, 1, 1]])
+  expect Comparison.of(sample(), plan, plan) fails :times
+}
+
 test "an old plan that loses a bus or strands a rider is refused" {
   OldModule.busiest_stations_plan.answer_next([each(service("xxxx", 9), service("x.xx", 10))])
   expect old_plan(sample(), 10, []) fails :old_plan

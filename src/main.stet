@@ -22,6 +22,10 @@ claim before OldModule.journey_times(road, _) {
   last read_corridor returned corridor and is_road_of(road, corridor)
 }
 
+claim before OldModule.journey_changes(road, _, _) {
+  last read_corridor returned corridor and is_road_of(road, corridor)
+}
+
 claim before OldModule.segment_loads(road, trips, services) {
   last read_corridor returned corridor
     and is_road_of(road, corridor)

@@ -1,5 +1,8 @@
 """Answers the port in old_module.stet, by converting to and from the old module's types."""
 
+import math
+from fractions import Fraction
+
 import express_plan
 from stet import Loads, Service
 
@@ -14,6 +17,12 @@ def journey_times(road, services):
     # Exact halves of a millisecond are common. Rounding from just past the half sends them all up,
     # so that the last bit of a float doesn't turn an unchanged journey into a gain or a loss.
     return [[int(seconds * 1000 + 0.500001) for seconds in row] for row in times]
+
+
+def journey_changes(road, before, after):
+    exact_road = _road(road)._replace(layover=Fraction(road.layover))
+    old, new = (express_plan.journey_times(exact_road, _plan(services)) for services in (before, after))
+    return [[math.ceil((now - was) * 1000) for was, now in zip(*rows)] for rows in zip(old, new)]
 
 
 def segment_loads(road, trips, services):

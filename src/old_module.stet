@@ -7,6 +7,11 @@ pub type Milliseconds = Int where it >= 0
 // The average wait plus the average ride, as `times[from][to]`.
 pub type Times = List<List<Milliseconds>>
 
+// How much longer each journey gets, as `changes[from][to]`, which is negative for a gain. These
+// are exact milliseconds rounded up, so a loss is never understated, and a gain is never
+// overstated.
+pub type Changes = List<List<Int>>
+
 pub data Road { running: List<Seconds>, dwell: Seconds, layover: Seconds }
 
 // What the planner tells the old rule about an express.
@@ -33,5 +38,6 @@ pub data Loads { buses: PerHour, outbound: List<PerHour>, inbound: List<PerHour>
 pub port OldModule {
   busiest_stations_plan(trips: Trips, fleet: Buses, expresses: [Express]) readonly -> List<Service>
   journey_times(road: Road, services: [Service]) readonly -> Times
+  journey_changes(road: Road, before: [Service], after: [Service]) readonly -> Changes
   segment_loads(road: Road, trips: Trips, services: [Service]) readonly -> List<Loads>
 }
