@@ -13,6 +13,21 @@ test "a spreadsheet's byte-order mark, semicolons and extra columns are accepted
   expect parse_stations(text) == Stations { names, running: [90, 75] }
 }
 
+test "an extra column's commas aren't taken for the separator" {
+  text =
+    "station;seconds;street, area, zone, city\nA;;80, Suba, N, Bogotá\nB;90;85, Usme, S, Bogotá\n"
+  expect parse_stations(text) == Stations { names: ["A", "B"], running: [90] }
+}
+
+test "spaces around a quoted cell are ignored" {
+  expect parse_trips("from, to, trips\nA, \"B, sur\" , 4\n", ["A", "B, sur"]) == [[0, 4], [0, 0]]
+}
+
+test "a no-break space after a name doesn't make another station" {
+  expect stations("A,\nB,5\nB\u{a0},5\n") fails BadRow { line: 4, mistake: :repeated_station("B") }
+  expect trips("Héroes\u{a0},Virrey,4\n")[0] == [0, 4, 0]
+}
+
 type Separator = comma | semicolon | tab | bar
 type Running = u32 where it >= 1
 type Gaps = List<Running> where 1 <= it.size <= 5
