@@ -42,25 +42,56 @@ const odd_names: List<Text> = [
   `El "Virrey"`,
 ]
 
-fn csv_line(cells: [Text], separator: Separator) -> Text {
-  quoted = cells.map(cell => {
-    if cell.find_in(ascii_set(",;|\"")) is none { cell } else { "\"{cell.replace(`"`, `""`)}\"" }
-  })
+type Padding = no_space | space | two_spaces
+type NameSpace = no_space | no_break | thin
+type Commas = Int where 0 <= it <= 6
 
-  quoted.join([",", ";", "\t", "|"][Int(separator)]) + "\n"
+// All that may differ between two files with the same meaning.
+data Style {
+  separator: Separator,
+  padding: Padding,       // around each cell, outside any quotes
+  name_space: NameSpace,  // around each station's name
+  extra_column: Commas?,  // how many commas it has in each row, if there is one
+  extra_is_first: Bool,
+  quotes_all: Bool,  // or else just the cells that have a quote or this file's separator
 }
 
-test "a corridor that's written with any separator reads back the same" (
+fn Style.name(self, name: Str) -> Text {
+  space = ["", "\u{a0}", "\u{2009}"][Int(@name_space)]
+  "{space}{name}{space}"
+}
+
+fn Style.line(self, cells: [Text]) -> Text {
+  separator = [",", ";", "\t", "|"][Int(@separator)]
+  var whole = copy cells
+  if @extra_column is some(commas) {
+    whole.insert(if @extra_is_first { 0 } else { cells.size }, "note{", more".repeat(commas)}")
+  }
+
+  padding = " ".repeat(Int(@padding))
+  written = whole.map(cell => {
+    is_quoted = @quotes_all or cell.contains(separator) or cell.has('"')
+    quoted = if is_quoted { "\"{cell.replace(`"`, `""`)}\"" } else { cell }
+    "{padding}{quoted}{padding}"
+  })
+
+  written.join(separator) + "\n"
+}
+
+test "a corridor that's written in any style reads back the same" (
   running: Gaps,
   counts: List<(u8, u8, u32)>,
   first_name: u8,
-  separator: Separator,
+  style: Style,
 ) {
   size = running.size + 1
   written = List.filled_by(size, at => odd_names[(at + first_name) % odd_names.size])
-  var stations_text = csv_line(["station", "seconds"], separator)
+  var stations_text = style.line(["station", "seconds"])
   for at, name in written {
-    stations_text.add(csv_line([name, if at == 0 { "" } else { "{running[at - 1]}" }], separator))
+    stations_text.add(style.line([
+      style.name(name),
+      if at == 0 { "" } else { "{running[at - 1]}" },
+    ]))
   }
 
   read = parse_stations(stations_text)
@@ -71,9 +102,9 @@ test "a corridor that's written with any separator reads back the same" (
     if from % size != to % size { rows[(from % size, to % size)] = riders }
   }
 
-  var trips_text = csv_line(["from", "to", "trips"], separator)
+  var trips_text = style.line(["from", "to", "trips"])
   for (from, to), riders in rows {
-    trips_text.add(csv_line([written[from], written[to], "{riders}"], separator))
+    trips_text.add(style.line([style.name(written[from]), style.name(written[to]), "{riders}"]))
   }
 
   expect parse_trips(trips_text, written)
