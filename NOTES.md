@@ -25,6 +25,6 @@
 - The same input always gives the same plan.
 - A journey may worsen by exactly the limit, and by no fraction more.
 - Journeys are listed for each direction, largest change first, even those with no riders. A change of under 0.05 s prints as +0.0 or -0.0, and one of under a millisecond may not be listed.
-- Files are UTF-8, and may use commas, semicolons, tabs or bars. Spaces around a cell and extra columns are ignored. Otherwise a station's name has to match exactly.
+- Files are UTF-8, and may use commas, semicolons, tabs or bars. Spaces around a cell and extra columns are ignored, but no two columns may have the same name. Around a station's name, that goes for no-break and other Unicode spaces too. Otherwise the name has to match exactly.
 - Counts, buses and seconds are whole numbers up to 4,294,967,295. Running times are at least 1 s.
 - A station or a pair that's listed twice, trips from a station to itself, and a trips file with no rows are refused.

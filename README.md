@@ -61,7 +61,7 @@ The run ends with no report if one of these fails. It's proved that no old plan 
 
 ## What's only tested
 - The Python. Times, each service's share of the riders and its buses an hour are compared with a slow model in exact fractions, ties included. The old rule's ranking is tried on random trips, and the conversion to milliseconds on examples. On 80 close calls, and in the scripts below, that model also confirms that the printed plan keeps the limit and saves time.
-- Reading the command line and the files, with each separator.
+- Reading the command line and the files, with each separator, and with quotes, spaces and extra columns.
 - The report's text: its patterns, loads, riders per bus, journeys and totals. Scripts read the whole report back and check it against the old module, on 61 short corridors and one of 40 stations.
 - That a new plan merges services with the same stops, and that the same input gives the same plan.
 - How good the search is. It finds the best of all plans on the tests' corridors of seven stations with one express, and of six with two. On those of eleven, no change of one stop or one bus improves its plan. It may miss the best on others, and with three expresses it's never compared with the best.

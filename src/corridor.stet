@@ -64,23 +64,41 @@ StationRow is csv.Csv
 data TripRow { from: Text, to: Text, trips: u32 }
 TripRow is csv.Csv
 
-// Calls `handle` with each row and its line number. A spreadsheet in Colombia saves its CSV with
-// semicolons, so the separator is guessed.
+// Calls `handle` with each row and its line number.
 fn each_row<Row: csv.Csv + Owned>(text: Str, handle: fn(Row, Size) fails BadRow) {
-  var reader = csv.named_reader(text, csv.guess_separator(text))
+  separator = separator_of(text, csv.column_names<Row>())
+  strict = without_spaces_around_quotes(text, separator)
+  var reader = csv.named_reader(strict, separator)
   while reader.next() {
     handle(reader.decode<Row>(csv.RecordOptions { trim_cells: true }), reader.line)
   }
+}
+
+const separators: List<csv.Separator> = [',', ';', '\t', '|']
+
+// A spreadsheet in Colombia saves its CSV with semicolons, so this finds the separator that gives
+// the header these columns. If none does, the likeliest one will give the clearest error.
+fn separator_of(text: Str, columns: [Text]) -> csv.Separator {
+  for separator in separators {
+    strict = without_spaces_around_quotes(text, separator)
+    reader = csv.named_reader(strict, separator) catch _ { continue }
+    if columns.all(column => reader.names.any(name => name.trim() == column)) { return separator }
+  }
+
+  csv.guess_separator(text)
+}
+
+fn without_spaces_around_quotes(text: Str, separator: csv.Separator) -> Text {
+  csv.repair(text, separator, csv.Leniency { trim_around_quotes: true })
 }
 
 pub fn parse_stations(text: Str) -> Stations {
   var names = List<Text>(), running = List<Seconds>(), last_line: Size = 1
   each_row<StationRow>(text, (row, line) => {
     seconds = row.seconds else 0
-    if unicode.trim(row.station).is_empty() { fail BadRow { line, mistake: :blank_name } }
-    if names.has(row.station) {
-      fail BadRow { line, mistake: :repeated_station(row.station) }
-    }
+    name = unicode.trim(row.station)
+    if name.is_empty() { fail BadRow { line, mistake: :blank_name } }
+    if names.has(name) { fail BadRow { line, mistake: :repeated_station(name) } }
 
     if names.is_empty() {
       if seconds != 0 { fail BadRow { line, mistake: :first_has_seconds } }
@@ -89,7 +107,7 @@ pub fn parse_stations(text: Str) -> Stations {
       running.push(seconds)
     }
 
-    names.push(row.station)
+    names.push(name)
     last_line = line
   })
 
@@ -102,8 +120,10 @@ pub fn parse_trips(text: Str, names: [Text]) -> Trips {
   var trips = List.filled(names.size, List.filled(names.size, u32(0)))
   var counted = Set<(Int, Int)>()
   each_row<TripRow>(text, (row, line) => {
-    from = names.find(row.from) else fail BadRow { line, mistake: :unknown_station(row.from) }
-    to = names.find(row.to) else fail BadRow { line, mistake: :unknown_station(row.to) }
+    from = names.find(unicode.trim(row.from))
+      else fail BadRow { line, mistake: :unknown_station(row.from) }
+    to = names.find(unicode.trim(row.to))
+      else fail BadRow { line, mistake: :unknown_station(row.to) }
     if from == to and row.trips > 0 { fail BadRow { line, mistake: :same_station } }
     if counted.has((from, to)) { fail BadRow { line, mistake: :repeated_pair } }
     counted.add((from, to))
