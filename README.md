@@ -44,7 +44,7 @@ These hold for the run as a whole.
 
 - The old rule is asked about the trips that were read, and the command line's fleet and expresses.
 - A plan's times and changes are the ones that the old module gave for that plan's services. Every plan is timed with the running times that were read, `--dwell` and `--layover`.
-- A plan's loads are the ones that the old module gave for that plan's services, on that same corridor, with the trips that were read.
+- A plan's loads are the ones that the old module gave for that plan's services, on that same corridor, with the trips that were read. The report has a table of loads for each plan.
 - The search restarts exactly `--restarts` times.
 - The report is made from the plan that the search returned, and a run that succeeds prints all of it.
 - With a new plan, each journey whose time changed is passed once to the table of losses or of gains, whichever fits, with its riders and both times. No other journey is.

@@ -4,7 +4,7 @@ import io
 import system
 import ./choice { Choice }
 import ./corridor { Corridor, Seconds, parse_stations, parse_trips }
-import ./estimate { has_expresses, is_road_of, old_plan }
+import ./estimate { Comparison, Estimate, has_expresses, is_road_of, old_plan, segment_loads }
 import ./old_module { Express, OldModule }
 import ./plan { Buses }
 import ./report
@@ -33,6 +33,9 @@ claim before OldModule.segment_loads(road, trips, services) {
     and last choose returned choice
     and (services == choice.baseline.plan.services or services == choice.adopted.plan.services)
 }
+
+// Its answers only come in through the functions that check them.
+claim never uses OldModule except [old_plan, Estimate.of, Comparison.of, segment_loads]
 
 // The plan is chosen for the command line's options, and the corridor that they name.
 claim before read_corridor(options) {

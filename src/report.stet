@@ -15,6 +15,11 @@ pub fn render(choice: Choice) -> Text {
         or (age == "New" and plan == choice.adopted.plan))
   }
 
+  // Neither plan goes without one.
+  claim if succeeds {
+    has_loads("Old") and (choice.adopted == choice.baseline or has_loads("New"))
+  }
+
   // A new plan has both tables of journeys, and they leave out none that loses or gains.
   claim if succeeds and choice.adopted != choice.baseline {
     last changed_journeys(of) returned changed
@@ -36,6 +41,10 @@ pub fn render(choice: Choice) -> Text {
   }
 
   sections.join("\n")
+}
+
+spec fn has_loads(age: Str) -> Bool {
+  any loads(_, named, _) returned _ { named == age }
 }
 
 spec fn is_tabled(verb: Str, journeys: [Journey]) -> Bool {
@@ -80,6 +89,10 @@ fn patterns(choice: Choice) -> Text {
 }
 
 fn loads(corridor: Corridor, age: Str, plan: Plan) -> Text {
+  // The loads are this plan's, and have passed their check.
+  claim before segment_loads(on, of) { on == corridor and of == plan }
+  claim if succeeds { segment_loads returned _ }
+
   names = corridor.stations.names
   var heading: List<Text> = ["Segment"], running = List<Loads>()
   for number, service_loads in segment_loads(corridor, plan) {
