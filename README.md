@@ -42,6 +42,7 @@ These hold for the adopted plan, whatever the search tries and whatever Python a
 
 These hold for the run as a whole.
 
+- The stations and the trips are parsed from what was read for each one's file, and the trips are matched to those stations.
 - The old rule is asked about the trips that were read, and the command line's fleet and expresses.
 - A plan's times and changes are the ones that the old module gave for that plan's services. Every plan is timed with the running times that were read, `--dwell` and `--layover`.
 - A plan's loads are the ones that the old module gave for that plan's services, on that same corridor, with the trips that were read. The report has a table of loads for each plan.

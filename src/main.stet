@@ -90,6 +90,14 @@ fn read_corridor(options: Options) -> Corridor {
       and result.trips == trips
   }
 
+  // Each file is the one that was named for it, and the trips are between those stations.
+  claim before parse_stations(text) { is_text_of(options.stations, text) }
+  claim before parse_trips(text, names) {
+    is_text_of(options.trips, text)
+      and last parse_stations returned stations
+      and names == stations.names
+  }
+
   stations_text = read_text(options.stations)
   trips_text = read_text(options.trips)
   stations = parse_stations(stations_text) catch e {
@@ -101,6 +109,10 @@ fn read_corridor(options: Options) -> Corridor {
   }
 
   Corridor { stations, trips, dwell: options.dwell, layover: options.layover }
+}
+
+spec fn is_text_of(file: cli.File, text: Str) -> Bool {
+  any read_text(named) returned contents { named == file and contents == text }
 }
 
 fn check_stop_counts(expresses: [Express], station_count: Size) {
