@@ -65,4 +65,4 @@ The run ends with no report if one of these fails. It's proved that no old plan 
 - Reading the command line and the files, with each separator, and with quotes, spaces and extra columns.
 - The report's text: its patterns, loads, riders per bus, journeys and totals. Scripts read the whole report back and check it against the old module, on 61 short corridors and one of 40 stations.
 - That a new plan merges services with the same stops, and that the same input gives the same plan.
-- How good the search is. It finds the best of all plans on the tests' corridors of seven stations with one express, and of six with two. On those of eleven, no change of one stop or one bus improves its plan. It may miss the best on others, and with three expresses it's never compared with the best.
+- How good the search is. It finds the best of all plans on the tests' corridors of seven stations with one express, of six with two, and of five with three. On those of eleven, no change of one stop or one bus improves its plan. It may miss the best on others.

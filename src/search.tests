@@ -111,6 +111,57 @@ test "on a small corridor, it finds the best of all plans with two expresses" {
   expect cost(corridor, before, found, limit) == costs.min()
 }
 
+fn carries_every_trip(services: [Service]) -> Bool {
+  stations = List.filled_by(services[0].stops.size, station => station)
+  stations.all(from => stations.all(to => {
+    services.any(one => one.buses > 0 and one.stops[from] and one.stops[to])
+  }))
+}
+
+// Returns each way to give some of the fleet to three expresses.
+fn shares_of_three(fleet: Int) -> List<[u32; 3]> {
+  var shares = List<[u32; 3]>()
+  for first in 0..=fleet {
+    for second in 0..=fleet - first {
+      for third in 0..=fleet - first - second { shares.push([u32(first), u32(second), u32(third)]) }
+    }
+  }
+
+  shares
+}
+
+// Three expresses may carry every trip, so here the local can be left with no bus.
+test "on a small corridor, it finds the best of all plans with three expresses" {
+  set_time_limit(120s)
+  corridor = random_corridor(u64(each(0..4)), 5)
+  limit = each(u32(60), 600)
+  expresses = List.filled_by(3, at => Express { stop_count: 2 + at, buses: 1 })
+  baseline = old_plan(corridor, 8, expresses)
+  before = times_of(corridor, baseline.services)
+  patterns = ["x...x", "xx..x", "x.x.x", "x..xx", "xxx.x", "xx.xx", "x.xxx"]
+  var costs = List<Int>()
+  for first in 0..patterns.size {
+    for second in 0..first {
+      for third in 0..second {
+        for buses in shares_of_three(8) {
+          services = [
+            service("xxxxx", u32(8 - buses.sum())),
+            service(patterns[first], buses[0]),
+            service(patterns[second], buses[1]),
+            service(patterns[third], buses[2]),
+          ]
+
+          if not carries_every_trip(services) { continue }
+          if cost(corridor, before, services, limit) is some(total) { costs.push(total) }
+        }
+      }
+    }
+  }
+
+  found = improve(Choice.new(corridor, baseline, limit), 100).adopted.plan.services
+  expect cost(corridor, before, found, limit) == costs.min()
+}
+
 // Returns each plan that differs by a stop, by a stop moved to another station or by a bus.
 fn neighbors(services: [Service]) -> List<List<Service>> {
   var found = List<List<Service>>()
@@ -143,13 +194,15 @@ fn neighbors(services: [Service]) -> List<List<Service>> {
 }
 
 // These corridors have too many plans to try them all.
-test "even with no restarts, no small change improves the adopted plan" {
+test "with one restart or none, no small change improves the adopted plan" {
+  set_time_limit(120s)
+  restarts = each(0, 1)
   corridor = random_corridor(u64(each(0..16)), 11)
   limit = each(u32(20), 90)
   expresses = [Express { stop_count: 4, buses: 20 }, Express { stop_count: 7, buses: 20 }]
   baseline = old_plan(corridor, 60, expresses)
   before = times_of(corridor, baseline.services)
-  found = improve(Choice.new(corridor, baseline, limit), 0).adopted.plan.services
+  found = improve(Choice.new(corridor, baseline, limit), restarts).adopted.plan.services
   expect cost(corridor, before, found, limit)
     == neighbors(found).filter_map(services => cost(corridor, before, services, limit)).min()
 }
