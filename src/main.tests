@@ -202,6 +202,32 @@ test "a problem in a file is reported with the file's name" with scenarios {
   })
 }
 
+test "each mistake in a file is explained" with scenarios {
+  (file, text, message) = each(
+    ("stations.csv", "A,\n", "line 2: a corridor needs at least two stations"),
+    ("stations.csv", "A,\n,5\n", "line 3: the station has no name"),
+    (
+      "stations.csv",
+      "A,5\n",
+      "line 2: no station comes before the first, so its seconds must be empty or 0",
+    ),
+    ("stations.csv", "A,\nB,0\n", "line 3: the seconds from the station before must be at least 1"),
+    (
+      "trips.csv",
+      "Prado,Virrey,1\nPrado,Virrey,2\n",
+      "line 3: trips from this station to that one are already counted",
+    ),
+    ("trips.csv", "Prado,Prado,1\n", "line 2: a trip can't end at the station where it starts"),
+    ("trips.csv", "", "line 1: the file has no trip counts"),
+  )
+
+  with_tool(() => {
+    header = if file == "trips.csv" { "from,to,trips" } else { "station,seconds" }
+    write_file(file, "{header}\n{text}")
+    expect run_command("{files} --fleet 9 --express 2:4 --limit 0") == refusal("{file}: {message}")
+  })
+}
+
 test "a wrong answer from the old module ends the run with no report" with scenarios {
   with_tool(() => {
     OldModule.journey_times.answer_next([])
