@@ -25,7 +25,7 @@ Then come both plans' stopping patterns and buses, their loads on each segment i
 | `--layover SECONDS` | How long a bus stands at each terminal. The default is 180. |
 | `--restarts N` | How many times the search shakes its best plan and tries again. The default is 100. |
 
-The example takes about 5 seconds, 23 stations with two expresses about 20, and 40 stations with three about 3 minutes. Fewer restarts are quicker. The exit code is 0 with a report, 2 for bad input, 1 if the Python's answer fails a check, 3 if the output couldn't be written, and 101 if the Python crashes or gives a number that's out of range.
+The example takes about 5 seconds, 23 stations with two expresses about 20, and 40 stations with three about 3 minutes. Fewer restarts are quicker. The exit code is 0 with a report, 2 for bad input, 1 if the Python's answer fails a check, 3 if the output couldn't be written, 141 if its reader stopped early, as `head` does, and 101 if the Python crashes or gives a number that's out of range.
 
 ## The estimator
 A service's frequency is its buses divided by its round trip, so skipping stops also brings its buses round more often. Riders take the first bus among the services worth taking, and wait half the gap between those buses. Nobody changes buses, and **crowding isn't counted, so read the "per bus" columns before using a plan.**
