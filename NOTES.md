@@ -7,6 +7,7 @@
 - **Should crowding count?** The spec gives no bus capacity, so it doesn't. The loads are printed for the planner to judge, and a plan can be adopted that overfills a service.
 - **May an express turn back early, or stop differently in each direction?** We assume not, since the input doesn't say where a bus can turn.
 - **May a new plan take every bus from the local?** We assume so, if the expresses carry every trip between them. That takes three or more of them. The local is then shown with 0 buses and no stops.
+- **Are two names that look alike the same station?** We assume not, unless they differ only by the spaces around them. So Héroes with its accent typed as one character and as two makes two stations. The alternative is to treat them as one.
 
 ## Rules that always hold
 1. I can still get from any station to any other on one bus.

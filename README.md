@@ -31,7 +31,7 @@ The example takes about 5 seconds, 23 stations with two expresses about 20, and 
 A service's frequency is its buses divided by its round trip, so skipping stops also brings its buses round more often. Riders take the first bus among the services worth taking, and wait half the gap between those buses. Nobody changes buses, and **crowding isn't counted, so read the "per bus" columns before using a plan.**
 
 ## What's proved
-These hold for the adopted plan, whatever the search tries and whatever Python answers. Each proposed plan is checked as the program runs, and the proofs show that the checks are right and can't be skipped. Times are the estimator's, to the millisecond. The limit and the total also hold of each journey's change as Python gives it, which is worked out in exact fractions and rounded up, so rounding lets no plan through.
+These hold for the adopted plan, whatever the search tries and whatever Python answers. Each proposed plan is checked as the program runs, and the proofs show that the checks are right and can't be skipped. Times are the estimator's, to the millisecond. The limit and the total also hold by a second measure, for close calls: the change that Python gives for each journey. That this is the exact change, rounded up, is only tested.
 
 - Every trip is possible on one service that has a bus.
 - The buses add up exactly to `--fleet`.
@@ -45,7 +45,7 @@ These hold for the run as a whole.
 - The stations and the trips are parsed from what was read for each one's file, and the trips are matched to those stations.
 - The old rule is asked about the trips that were read, and the command line's fleet and expresses.
 - A plan's times and changes are the ones that the old module gave for that plan's services. Every plan is timed with the running times that were read, `--dwell` and `--layover`.
-- A plan's loads are the ones that the old module gave for that plan's services, on that same corridor, with the trips that were read. The report has a table of loads for each plan.
+- A plan's loads are the ones that the old module gave for that plan's services, on that same corridor, with the trips that were read. A table of loads is made for each plan.
 - The search restarts exactly `--restarts` times.
 - The report is made from the plan that the search returned, and a run that succeeds prints all of it.
 - With a new plan, each journey whose time changed is passed once to the table of losses or of gains, whichever fits, with its riders and both times. No other journey is.
