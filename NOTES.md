@@ -1,23 +1,27 @@
 # Notes
 
 ## Open questions
-- **Does the limit protect a journey that nobody was counted making?** We assume so, since a count of zero doesn't mean that nobody ever goes that way. Such a journey also stays possible.
-- **Is the limit a time or a percentage?** We took it as seconds added to a journey's waiting and riding together.
-- **May a trip need a change of bus?** We assume not: "on at least one service" means that one bus stops at both ends.
-- **Should crowding count?** The spec gives no bus capacity, so it doesn't. The loads are printed for the planner to judge, and a plan can be adopted that overfills a service.
-- **May an express turn back early, or stop differently in each direction?** We assume not, since the input doesn't say where a bus can turn.
-- **May a new plan take every bus from the local?** We assume so, if the expresses carry every trip between them. That takes three or more of them. The local is then shown with 0 buses and no stops.
-- **Are two names that look alike the same station?** We assume not, unless they differ only by the spaces around them. So Héroes with its accent typed as one character and as two makes two stations. The alternative is to treat them as one.
+None.
 
 ## Rules that always hold
 1. I can still get from any station to any other on one bus.
 2. The buses assigned add up exactly to the fleet.
 3. My journey never gets longer than under the old plan by more than the planner's limit.
-4. A plan that costs riders more time in total is never adopted.
+4. A plan that costs riders more time in total is never adopted, however well it fits on the buses.
 5. The old plan and the new one are timed by the same estimator, the planners' own.
 6. The report hides no journey that gains or loses, and its loads account for every rider. They put nobody on a service that has no buses, and have nobody get on or off where it doesn't stop.
+7. With a capacity, the adopted plan is never more overfull than the old one.
+8. The report says that a plan fits just when no per bus figure in its load table is above the capacity.
 
 ## Other rules
+- Crowding counts only with `--capacity`, a whole number from 1 up. It's judged by the per bus figures in whole riders, as the load tables print them. A plan's overfill is how far its highest figure is above the capacity, or 0 if it fits.
+- Among the old plan and the new ones that save time within the limit, the least overfill wins, and then the least total time.
+- The limit protects a journey that nobody was counted making, and such a journey stays possible.
+- The limit is in seconds, added to a journey's waiting and riding together.
+- No trip needs a change of bus: one service stops at both of its ends.
+- An express never turns back early, and has the same stops in both directions.
+- A new plan may take every bus from the local, if the expresses carry every trip between them. That takes three or more of them. The local is then shown with 0 buses and no stops.
+- Names that look alike are different stations, unless they differ only by the spaces around them. So Héroes with its accent typed as one character and as two makes two stations.
 - The local stops everywhere, and every service stops at both terminals. The old plan must leave the local a bus.
 - The old rule ranks stations by riders getting on and off, and a tie goes to the earlier station.
 - Riders let a slower bus pass if its ride takes exactly as long as waiting for the faster ones and riding them.
