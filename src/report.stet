@@ -1,18 +1,17 @@
 // The report that the planner reads.
 import unicode { Align }
 import ./choice { Choice }
-import ./corridor { Corridor }
-import ./estimate { segment_loads }
 import ./journeys { Journey, changed_journeys }
-import ./old_module { Loads }
+import ./load_table { Load, LoadTable }
 import ./plan { Plan, Service }
 
 pub fn render(choice: Choice) -> Text {
   // Each table of loads is for the plan that it names.
-  claim before loads(corridor, age, plan) {
-    corridor == choice.corridor
-      and ((age == "Old" and plan == choice.baseline.plan)
-        or (age == "New" and plan == choice.adopted.plan))
+  claim before LoadTable.of(corridor, _) { corridor == choice.corridor }
+  claim before loads(age, figures, names) {
+    names == choice.corridor.stations.names
+      and ((age == "Old" and figures.plan == choice.baseline.plan)
+        or (age == "New" and figures.plan == choice.adopted.plan))
   }
 
   // Neither plan goes without one.
@@ -31,10 +30,13 @@ pub fn render(choice: Choice) -> Text {
   // There is no third, in which a journey could be listed again.
   claim journey_table.calls.size <= 2
 
+  names = choice.corridor.stations.names
   var sections: List<Text> = [summary(choice), patterns(choice)]
-  for (age, plan) in plans(choice) { sections.push(loads(choice.corridor, age, plan)) }
+  for (age, plan) in plans(choice) {
+    sections.push(loads(age, LoadTable.of(choice.corridor, plan), names))
+  }
+
   if choice.adopted != choice.baseline {
-    names = choice.corridor.stations.names
     changed = changed_journeys(choice)
     sections.push(journey_table("lose", changed.filter(journey => journey.change() > 0), names))
     sections.push(journey_table("gain", changed.filter(journey => journey.change() < 0), names))
@@ -44,7 +46,7 @@ pub fn render(choice: Choice) -> Text {
 }
 
 spec fn has_loads(age: Str) -> Bool {
-  any loads(_, named, _) returned _ { named == age }
+  any loads(named, _, _) returned _ { named == age }
 }
 
 spec fn is_tabled(verb: Str, journeys: [Journey]) -> Bool {
@@ -88,36 +90,25 @@ fn patterns(choice: Choice) -> Text {
   section("Stopping patterns", rows, text_columns: 1)
 }
 
-fn loads(corridor: Corridor, age: Str, plan: Plan) -> Text {
-  // The loads are this plan's, and have passed their check.
-  claim before segment_loads(on, of) { on == corridor and of == plan }
-  claim if succeeds { segment_loads returned _ }
-
-  names = corridor.stations.names
-  var heading: List<Text> = ["Segment"], running = List<Loads>()
-  for number, service_loads in segment_loads(corridor, plan) {
-    if plan.services[number].buses == 0 { continue }
-    heading.extend([service_name(number), "per bus"])
-    running.push(service_loads)
-  }
+fn loads(age: Str, figures: LoadTable, names: [Text]) -> Text {
+  var heading: List<Text> = ["Segment"]
+  for column in figures.columns { heading.extend([service_name(column.service), "per bus"]) }
 
   var rows: List<List<Text>> = [heading]
-  for at in 0..names.size - 1 {
-    cells = running.flat_map(one => load_cells(one.outbound[at], one.buses))
-    rows.push(row("{names[at]} > {names[at + 1]}", cells))
-  }
-
-  for at in reverse 0..names.size - 1 {
-    cells = running.flat_map(one => load_cells(one.inbound[at], one.buses))
-    rows.push(row("{names[at + 1]} > {names[at]}", cells))
+  for at, segment in segment_names(names) {
+    rows.push(row(segment, figures.columns.flat_map(column => load_cells(column.loads[at]))))
   }
 
   section("{age} plan's segment loads, in riders an hour", rows, text_columns: 1)
 }
 
-fn load_cells(riders: F64, buses: F64) -> List<Text> {
-  [riders.to_fixed(0), (riders / buses).to_fixed(0)]
+// Names the rows of a load table, out and then back.
+fn segment_names(names: [Text]) -> List<Text> {
+  passed = names + names[..names.size - 1].reversed()
+  List.filled_by(passed.size - 1, at => "{passed[at]} > {passed[at + 1]}")
 }
+
+fn load_cells(load: Load) -> List<Text> { ["{load.riders}", "{load.per_bus}"] }
 
 // Lists the largest changes first.
 fn journey_table(verb: Str, listed: [Journey], names: [Text]) -> Text {
