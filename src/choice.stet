@@ -1,8 +1,12 @@
 // The rules for adopting a plan. The search may propose anything, since only a Choice decides.
 import ./corridor { Corridor, Seconds, Trips }
 import ./estimate { Comparison, Estimate, passenger_time }
+import ./load_table { Capacity, LoadTable, Riders }
 import ./old_module { Times }
 import ./plan { Plan }
+
+// What a bus holds, and both plans' loads to judge by it.
+pub data Crowding { capacity: Capacity, baseline: LoadTable, adopted: LoadTable }
 
 // The best plan so far that keeps the rules. It starts as the old plan.
 pub type Choice {
@@ -10,7 +14,8 @@ pub type Choice {
   pub readonly limit: Seconds,
   pub readonly baseline: Estimate,  // the old plan
   pub readonly adopted: Estimate,
-  comparison: Comparison? = none,  // of the old plan with the adopted one, if that's new
+  pub readonly crowding: Crowding?,  // if the planner gave a capacity
+  comparison: Comparison? = none,    // of the old plan with the adopted one, if that's new
 }
   claim @baseline.plan.station_count == @corridor.size()
   claim @adopted.plan.station_count == @corridor.size()
@@ -35,6 +40,13 @@ pub type Choice {
       and exact.after == @adopted.plan
       and keeps_rules(exact, @corridor.trips, @limit))
 
+  // The adopted plan is never more overfull than the old one, each by its own loads.
+  claim if @crowding is some(loads) {
+    loads.baseline.plan == @baseline.plan
+      and loads.adopted.plan == @adopted.plan
+      and loads.adopted.overfill(loads.capacity) <= loads.baseline.overfill(loads.capacity)
+  }
+
 spec fn keeps_rules(comparison: Comparison, trips: Trips, limit: Int) -> Bool {
   passenger_time(trips, comparison.changes) < 0 and every row in comparison.changes {
     every change in row { change <= 1000 * limit }
@@ -51,44 +63,79 @@ spec fn is_within_limit(before: Times, after: Times, limit: Int) -> Bool {
   }
 }
 
-// How good a plan is, in milliseconds. Lower is better, and `excess` counts first.
+// How good a plan is. Lower is better, and the fields count in this order.
 pub data Score {
-  excess: i128,  // how far journeys go beyond the limit, added up
-  total: i128,   // passenger time
+  excess: i128,  // how far journeys go beyond the limit, added up, in milliseconds
+
+  // This is none if there's no capacity, or if the plan breaks the limit or saves no time. That
+  // ranks last, since such a plan can't be adopted however well it fits.
+  overfill: Riders? = none,
+  total: i128,  // passenger time, in milliseconds
 }
 
-pub fn Score.beats(self, other: Score) -> Bool { (@excess, @total) < (other.excess, other.total) }
+pub fn Score.beats(self, other: Score) -> Bool { @rank() < other.rank() }
 
-pub fn Choice.new(corridor: Corridor, old_plan: Plan, limit: Seconds) -> Choice {
+fn Score.rank(self) -> (i128, Riders, i128) { (@excess, @overfill else i128.max_value(), @total) }
+
+pub fn Choice.new(
+  corridor: Corridor,
+  old_plan: Plan,
+  limit: Seconds,
+  capacity: Capacity? = none,
+) -> Choice {
   require old_plan.station_count == corridor.size()
   claim before Estimate.of(timed_on, _) { timed_on == corridor }
+  claim before LoadTable.of(loaded_on, _) { loaded_on == corridor and capacity is not none }
   claim if succeeds {
     result.corridor == corridor
       and result.limit == limit
+      and result.capacity() == capacity
       and result.baseline.plan == old_plan
       and result.adopted == result.baseline
   }
 
   baseline = Estimate.of(corridor, old_plan)
-  Choice { corridor, limit, baseline, adopted: baseline }
+  var crowding: Crowding? = none
+  if capacity is some(riders) {
+    loads = LoadTable.of(corridor, old_plan)
+    crowding = Crowding { capacity: riders, baseline: loads, adopted: loads }
+  }
+
+  Choice { corridor, limit, baseline, adopted: baseline, crowding }
 }
 
-// Adopts the candidate if it's within the limit and better than the best so far. Rounded times rule
-// out most candidates quickly, and exact ones have the last word.
+pub fn Choice.capacity(self) -> Capacity? { @crowding?.capacity }
+
+// Adopts the candidate if it saves time within the limit, and is better than the best so far.
+// Rounded times rule out most candidates quickly, and exact ones have the last word.
 pub fn Choice.consider(edit self, take candidate: Estimate) -> Score {
   require candidate.plan.station_count == @corridor.size()
   require candidate.plan.fleet == @baseline.plan.fleet
   require candidate.plan.services.size == @baseline.plan.services.size
-  claim identical(self, Choice { ..old self, adopted: @adopted, comparison: @comparison })
+  claim has_same_terms(self, old self)
   claim before Comparison.of(corridor, before, after) {
     corridor == old @corridor and before == old @baseline.plan and after == old candidate.plan
   }
 
+  claim before LoadTable.of(corridor, plan) {
+    corridor == old @corridor and plan == old candidate.plan and old @crowding is not none
+  }
+
   claim if succeeds {
-    if old seems_better(self, candidate) {
-      last Comparison.of returned exact
-        and @adopted
-          == if keeps_rules(exact, @corridor.trips, @limit) { old candidate } else { old @adopted }
+    if old seems_allowed(self, candidate) {
+      last Choice.crowding_with returned crowding
+        and is_crowding_with(old self, old candidate.plan, crowding)
+        and if is_better(old self, old candidate, crowding) {
+          last Comparison.of returned exact
+            and @adopted
+              == if keeps_rules(exact, @corridor.trips, @limit) {
+                old candidate
+              } else {
+                old @adopted
+              }
+        } else {
+          @adopted == old @adopted
+        }
     } else {
       @adopted == old @adopted
     }
@@ -96,44 +143,101 @@ pub fn Choice.consider(edit self, take candidate: Estimate) -> Score {
 
   claim if fails { @adopted == old @adopted }
 
-  score = Score {
+  by_time = Score {
     excess: excess(@baseline, candidate, @limit),
     total: candidate.total(@corridor.trips),
   }
 
-  if score.excess != 0 or score.total >= @adopted.total(@corridor.trips) { return score }
+  if by_time.excess != 0 or by_time.total >= @baseline.total(@corridor.trips) { return by_time }
+
+  crowding = @crowding_with(candidate.plan)
+  score = Score { ..by_time, overfill: overfill(crowding) }
+  best = Score { excess: 0, overfill: overfill(@crowding), total: @adopted.total(@corridor.trips) }
+  if not score.beats(best) { return score }
 
   exact = Comparison.of(@corridor, @baseline.plan, candidate.plan)
-  if not @settle(candidate, exact) { return Score { ..score, excess: 1 } }
-  score
+  match @settle(candidate, crowding, exact) {
+    :adopted => score
+    :saves_nothing => by_time
+    :over_limit => Score { ..by_time, excess: 1 }  // It's over by less than a millisecond.
+  }
 }
 
-// Adopts the candidate if it keeps the rules exactly too. Returns false if it's over the limit,
-// which can only be by less than a millisecond.
-fn Choice.settle(edit self, take candidate: Estimate, take exact: Comparison) -> Bool {
+// Returns what `crowding` would be if this plan were adopted.
+fn Choice.crowding_with(self, plan: Plan) -> Crowding? {
+  require plan.station_count == @corridor.size()
+  claim if succeeds { is_crowding_with(self, plan, result) }
+
+  current = try @crowding
+  Crowding { ..current, adopted: LoadTable.of(@corridor, plan) }
+}
+
+spec fn is_crowding_with(choice: Choice, plan: Plan, crowding: Crowding?) -> Bool {
+  current = choice.crowding else return crowding is none
+  crowding is some(next)
+    and next.capacity == current.capacity
+    and next.baseline == current.baseline
+    and next.adopted.plan == plan
+}
+
+fn overfill(crowding: Crowding?) -> Riders? {
+  crowding.map(known => known.adopted.overfill(known.capacity))
+}
+
+type Verdict = adopted | saves_nothing | over_limit
+
+// Adopts the candidate if it keeps the rules exactly too.
+fn Choice.settle(
+  edit self,
+  take candidate: Estimate,
+  take crowding: Crowding?,
+  take exact: Comparison,
+) -> Verdict {
   require candidate.plan.station_count == @corridor.size()
   require candidate.plan.fleet == @baseline.plan.fleet
   require candidate.plan.services.size == @baseline.plan.services.size
   proved require exact.before == @baseline.plan and exact.after == candidate.plan
-  proved require seems_better(self, candidate)
-  claim identical(self, Choice { ..old self, adopted: @adopted, comparison: @comparison })
+  proved require is_crowding_with(self, candidate.plan, crowding)
+  proved require seems_allowed(self, candidate) and is_better(self, candidate, crowding)
+  claim has_same_terms(self, old self)
   claim @adopted
     == old (if keeps_rules(exact, @corridor.trips, @limit) { candidate } else { @adopted })
 
-  if exact.changes.any(row => row.any(change => change > 1000 * Int(@limit))) { return false }
-  if exact.total(@corridor.trips) < 0 {
-    @adopted = candidate
-    @comparison = exact
-  }
+  if exact.changes.any(row => row.any(change => change > 1000 * Int(@limit))) { return :over_limit }
+  if exact.total(@corridor.trips) >= 0 { return :saves_nothing }
 
-  true
+  @adopted = candidate
+  @crowding = crowding
+  @comparison = exact
+  :adopted
 }
 
-// By the rounded times, it's within the limit and better than the best so far.
-spec fn seems_better(choice: Choice, candidate: Estimate) -> Bool {
+// They differ only in what they've adopted.
+pub spec fn has_same_terms(one: Choice, other: Choice) -> Bool {
+  one.corridor == other.corridor
+    and one.limit == other.limit
+    and one.baseline == other.baseline
+    and one.crowding?.capacity == other.crowding?.capacity
+    and one.crowding?.baseline == other.crowding?.baseline
+}
+
+// By the rounded times, it's within the limit and saves time against the old plan.
+spec fn seems_allowed(choice: Choice, candidate: Estimate) -> Bool {
   is_within_limit(choice.baseline.times, candidate.times, choice.limit)
     and passenger_time(choice.corridor.trips, candidate.times)
-      < passenger_time(choice.corridor.trips, choice.adopted.times)
+      < passenger_time(choice.corridor.trips, choice.baseline.times)
+}
+
+// Against the best so far, the least overfill wins, and then the least total time.
+spec fn is_better(choice: Choice, candidate: Estimate, crowding: Crowding?) -> Bool {
+  if choice.crowding is some(current) and crowding is some(next) {
+    before = current.adopted.overfill(current.capacity)
+    after = next.adopted.overfill(current.capacity)
+    if after != before { return after < before }
+  }
+
+  passenger_time(choice.corridor.trips, candidate.times)
+    < passenger_time(choice.corridor.trips, choice.adopted.times)
 }
 
 fn excess(before: Estimate, after: Estimate, limit: Seconds) -> i128 {

@@ -8,7 +8,11 @@ fn sample() -> Corridor { four_stations(trips_of(4, [(0, 3, 10), (1, 2, 1)])) }
 fn any_plan() -> Plan { plan_of([service("xxxx", 4), service("xx.x", 1)]) }
 
 // Says that every journey takes 100 s, apart from these (from, to, change in milliseconds).
-shared type FakeModule { rounded: List<(Int, Int, Int)> = [], exact: List<(Int, Int, Int)> = [] }
+shared type FakeModule {
+  rounded: List<(Int, Int, Int)> = [],
+  exact: List<(Int, Int, Int)> = [],
+  fullest: F64? = none,  // the riders on each local bus from B to C
+}
 
 FakeModule is OldModule {
   fn journey_times(self, _road: Road, _services: [Service]) -> Times {
@@ -33,7 +37,9 @@ FakeModule is OldModule {
   }
 
   fn segment_loads(self, _road: Road, _trips: Trips, _services: [Service]) -> List<Loads> {
-    panic("a Choice doesn't look at loads")
+    fullest = @fullest else panic("a Choice with no capacity doesn't look at loads")
+    empty = Loads { buses: 1.0, outbound: [0.0, 0.0, 0.0], inbound: [0.0, 0.0, 0.0] }
+    [Loads { ..empty, buses: 11.0 / fullest, outbound: [10.0, 11.0, 10.0] }, empty]
   }
 }
 
@@ -107,5 +113,57 @@ test "a plan that only seems to save time is refused" {
   OldModule.rounded = [(0, 3, -1001), (1, 2, 10_000)]
   OldModule.exact = [(0, 3, -1000), (1, 2, 10_000)]
   _ = choice.consider(Estimate.of(sample(), any_plan()))
+  expect choice.adopted == choice.baseline
+}
+
+// A bus holds 100 riders, and the old plan's fullest carries this many.
+fn crowded_choice(fullest: F64) -> Choice {
+  answer_with([])
+  OldModule.fullest = fullest
+  Choice.new(sample(), any_plan(), 60, 100)
+}
+
+fn Choice.adopts_carrying(edit self, fullest: F64, changes: [(Int, Int, Int)]) -> Bool {
+  OldModule.fullest = fullest
+  @adopts(changes)
+}
+
+test "if the old plan fits, so must a new one, in whole riders" {
+  var choice = crowded_choice(90.0)
+  expect not choice.adopts_carrying(100.6, [(0, 3, -9000)])
+  expect choice.adopts_carrying(100.4, [(0, 3, -1000)])
+}
+
+test "among plans that fit, spare room counts for nothing" {
+  var choice = crowded_choice(90.0)
+  expect choice.adopts_carrying(95.0, [(0, 3, -2000)])
+  expect not choice.adopts_carrying(10.0, [(0, 3, -1000)])
+  expect choice.adopts_carrying(100.0, [(0, 3, -3000)])
+}
+
+test "less overfill beats less time, and time settles a tie" {
+  var choice = crowded_choice(120.0)
+  expect not choice.adopts_carrying(121.0, [(0, 3, -9000)])
+  expect choice.adopts_carrying(120.0, [(0, 3, -8000)])
+  expect choice.adopts_carrying(110.0, [(0, 3, -2000)])
+  expect not choice.adopts_carrying(111.0, [(0, 3, -9000)])
+  expect not choice.adopts_carrying(109.6, [(0, 3, -1000)])
+  expect choice.adopts_carrying(110.4, [(0, 3, -3000)])
+}
+
+test "a plan that fits still has to save time and keep the limit" {
+  var choice = crowded_choice(120.0)
+  expect not choice.adopts_carrying(50.0, [(0, 3, 1)])
+  expect not choice.adopts_carrying(50.0, [])
+  expect not choice.adopts_carrying(50.0, [(0, 3, -50_000), (1, 2, 60_001)])
+}
+
+test "a plan that only seems to keep the rules gets no credit for fitting" {
+  var choice = crowded_choice(120.0)
+  OldModule.fullest = 50.0
+  OldModule.rounded = [(0, 3, -6001), (1, 2, 60_000)]
+  (gain, loss) = each((-6000, 60_000), (-6001, 60_001))
+  OldModule.exact = [(0, 3, gain), (1, 2, loss)]
+  expect choice.consider(Estimate.of(sample(), any_plan())).overfill is none
   expect choice.adopted == choice.baseline
 }

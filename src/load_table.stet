@@ -8,11 +8,14 @@ import ./plan { Plan }
 // With the largest counts and times that are allowed, the riders on one bus don't fit in an Int.
 pub type Riders = i128
 
+// The most riders that one bus holds.
+pub type Capacity = Int where it >= 1
+
 // What one service carries on one segment, in an hour and on each bus.
 pub data Load { riders: Riders, per_bus: Riders }
 
 // One service's loads, with a row for each segment of a round trip.
-pub data Column { service: Size, loads: List<Load> }
+pub data Column { service: Size, loads: List<Load> } where not loads.is_empty()
 
 // It has a column for each service that has buses. Only `LoadTable.of` makes one, so a plan can't
 // be paired with another plan's loads.
@@ -33,6 +36,40 @@ pub fn LoadTable.of(corridor: Corridor, plan: Plan) -> LoadTable {
   }
 
   LoadTable { plan, columns }
+}
+
+// Returns the row with the most riders per bus, and the first of them on a tie.
+pub fn Column.fullest_row(self) -> Size {
+  claim result < @loads.size
+  claim every load in @loads { load.per_bus <= @loads[result].per_bus }
+  claim every earlier in 0..result { @loads[earlier].per_bus < @loads[result].per_bus }
+
+  @loads.find_max_by(load => load.per_bus) else panic("a column has a row")
+}
+
+// Returns the riders on the plan's fullest bus.
+pub fn LoadTable.fullest(self) -> Riders {
+  claim carries_at_most(self, result)
+  claim any column in @columns {
+    any load in column.loads { load.per_bus == result }
+  }
+
+  @columns.map(column => column.loads[column.fullest_row()].per_bus).max()
+    else panic("a plan has a bus")
+}
+
+// No per bus figure is above this, for any service, segment or direction.
+pub spec fn carries_at_most(figures: LoadTable, riders: Int) -> Bool {
+  every column in figures.columns {
+    every load in column.loads { load.per_bus <= riders }
+  }
+}
+
+pub fn LoadTable.overfill(self, capacity: Capacity) -> Riders {
+  claim result >= 0 and carries_at_most(self, capacity + result)
+  claim result == 0 or not carries_at_most(self, capacity + result - 1)
+
+  max(@fullest(), capacity) - capacity
 }
 
 fn round_trip(loads: Loads) -> List<Load> {

@@ -2,7 +2,7 @@
 // best plan with a few random moves, and starts again from there. It may pass through plans that
 // break the limit, since the Choice won't adopt those.
 import random
-import ./choice { Choice, Score }
+import ./choice { Choice, Score, has_same_terms }
 import ./estimate { Estimate }
 import ./moves { Move, simple_moves, tidied, trades }
 import ./plan { Plan, Service }
@@ -44,10 +44,6 @@ pub fn improve(take choice: Choice, restarts: Size) -> Choice {
   }
 
   take search.choice
-}
-
-spec fn has_same_terms(one: Choice, other: Choice) -> Bool {
-  one.corridor == other.corridor and one.limit == other.limit and one.baseline == other.baseline
 }
 
 // Offers these services to the Choice. Returns none if they'd leave a trip impossible.
