@@ -76,3 +76,46 @@ pub fn tidied(take services: List<Service>) -> List<Service> {
 
   services
 }
+
+// Returns every way to share the fleet between the local and expresses with different stops, or
+// none if there are more than `most`. The expresses come in just one of their orders.
+pub fn every_plan(
+  service_count: Size,
+  station_count: Size,
+  fleet: Buses,
+  most: Size,
+) -> List<List<Service>>? {
+  patterns = try every_pattern(station_count, most)
+  idle = Service { stops: List.filled(station_count, true), buses: 0 }
+  var plans: List<List<Service>> = [[Service { ..idle, buses: fleet }]]
+  for express in 1..service_count {
+    var longer = plans.map(services => services + [idle])
+    for services in plans {
+      previous = services[express - 1]
+      if previous.buses == 0 or services[0].buses == 0 { continue }
+      for stops in patterns.filter(stops => stops < previous.stops) {
+        for buses in 1..=services[0].buses {
+          if longer.size >= most { return none }
+          var next = services + [Service { stops, buses }]
+          next[0].buses -= buses
+          longer.push(next)
+        }
+      }
+    }
+
+    plans = longer
+  }
+
+  plans
+}
+
+// Returns every choice of stops that has both terminals, or none if there are more than `most`.
+fn every_pattern(station_count: Size, most: Size) -> List<List<Bool>>? {
+  var patterns: List<List<Bool>> = [[true]]
+  for _ in 1..station_count - 1 {
+    patterns = patterns.flat_map(stops => [stops + [false], stops + [true]])
+    if patterns.size > most { return none }
+  }
+
+  patterns.map(stops => stops + [true])
+}

@@ -33,3 +33,16 @@ test "moves keep the fleet, the local's stops and the terminals" (picks: List<u8
     }
   }
 }
+
+// Four stations allow three expresses. With five buses, the local runs alone in one plan, with one
+// express in 3 * 5, and with two in 3 * 10.
+test "every plan is listed once, unless there are too many" {
+  plans = every_plan(3, 4, 5, 46) else panic("there are 46")
+  expect plans.size == 46
+  expect Set.of(plans.map(services => services.sorted_by(one => one.stops))).size == 46
+  expect plans.all(services => tidied(services) == services)
+  expect plans.all(services => services.sum(one => Int(one.buses)) == 5)
+  expect every_plan(3, 4, 5, 45) is none
+  expect every_plan(2, 100, 5, 46) is none
+  expect every_plan(2, 3, Buses.max_value(), 46) is none
+}

@@ -4,11 +4,14 @@
 import random
 import ./choice { Choice, Score, has_same_terms }
 import ./estimate { Estimate }
-import ./moves { Move, simple_moves, tidied, trades }
+import ./moves { Move, every_plan, simple_moves, tidied, trades }
 import ./plan { Plan, Service }
 
 // The seed is fixed, so that the same input always gives the same plan.
 const seed = 1
+
+// With a capacity, every plan is tried if there are no more than this. That takes a few seconds.
+const few_plans = 20_000
 
 type Search {
   choice: Choice,
@@ -41,6 +44,14 @@ pub fn improve(take choice: Choice, restarts: Size) -> Choice {
 
     // There are many more trades than simple moves, so they're only tried on a new best plan.
     if found.score.beats(best.score) { best = search.descend(found, every_move) }
+  }
+
+  // A small change can send a crowd to another service, so the plan that fits best may have only
+  // bad neighbors, and no descent leads to it.
+  if search.choice.capacity() is not none
+      and every_plan(start.services.size, start.station_count, start.fleet, few_plans)
+        is some(plans) {
+    for services in plans { _ = search.visit(services) }
   }
 
   take search.choice

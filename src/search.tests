@@ -1,4 +1,4 @@
-import ./corridor { Corridor, Seconds }
+import ./corridor { Corridor, Seconds, Stations }
 import ./estimate { old_plan }
 import ./old_module { Express, OldModule, Road, Times }
 import ./samples { four_stations, plan_of, random_corridor, service, trips_of }
@@ -39,14 +39,12 @@ test "with no riders, the old plan stays" {
 }
 
 // What follows asks the old module directly, and uses none of the program's checks or totals.
-fn times_of(corridor: Corridor, services: [Service]) -> Times {
-  road = Road {
-    running: corridor.stations.running,
-    dwell: corridor.dwell,
-    layover: corridor.layover,
-  }
+fn road_of(corridor: Corridor) -> Road {
+  Road { running: corridor.stations.running, dwell: corridor.dwell, layover: corridor.layover }
+}
 
-  OldModule.journey_times(road, services)
+fn times_of(corridor: Corridor, services: [Service]) -> Times {
+  OldModule.journey_times(road_of(corridor), services)
 }
 
 // Returns the passenger time, or none if a journey worsens beyond the limit.
@@ -234,4 +232,103 @@ test "the adopted plan keeps the rules" (
   expect cost(corridor, before, found, limit) is some(total)
     and cost(corridor, before, baseline.services, 0) is some(old_total)
     and total <= old_total
+}
+
+fn fullest_bus(corridor: Corridor, services: [Service]) -> Int {
+  var fullest = 0
+  for loads in OldModule.segment_loads(road_of(corridor), corridor.trips, services) {
+    if loads.buses == 0.0 { continue }
+    for riders in loads.outbound + loads.inbound {
+      fullest = max(fullest, (riders / loads.buses).to_fixed(0).to_int() else panic("it's whole"))
+    }
+  }
+
+  fullest
+}
+
+// Returns the fullest bus and the passenger time of the old plan, and then of each of the others
+// that saves time within the limit.
+fn allowed(
+  corridor: Corridor,
+  baseline: Plan,
+  limit: Int,
+  others: [List<Service>],
+) -> List<(Int, Int)> {
+  before = times_of(corridor, baseline.services)
+  old_total = cost(corridor, before, baseline.services, 0) else panic("no journey has changed")
+  var outcomes: List<(Int, Int)> = [(fullest_bus(corridor, baseline.services), old_total)]
+  for services in others {
+    if cost(corridor, before, services, limit) is some(total) and total < old_total {
+      outcomes.push((fullest_bus(corridor, services), total))
+    }
+  }
+
+  outcomes
+}
+
+// Expects the search to keep the rules, and to do as well as the old plan and all of its rivals.
+fn expect_unbeaten(choice: Choice, restarts: Size, rivals: fn([Service]) -> List<List<Service>>) {
+  capacity = choice.capacity() else panic("these tests have a capacity")
+  baseline = choice.baseline.plan
+  found = improve(choice, restarts).adopted.plan.services
+  total = cost(choice.corridor, times_of(choice.corridor, baseline.services), found, choice.limit)
+    else panic("the plan breaks the limit")
+  best = allowed(choice.corridor, baseline, choice.limit, rivals(found))
+    .map(((fullest, time)) => (max(fullest - capacity, 0), time))
+    .min()
+  expect best == (max(fullest_bus(choice.corridor, found) - capacity, 0), total)
+}
+
+// Returns four stations like the ticket's, with many riders between the terminals.
+fn busy_corridor(corridor_seed: u64) -> Corridor {
+  var rng = random.new(corridor_seed), trips = trips_of(4, [])
+  for from in 0..4 {
+    for to in 0..4 {
+      if from != to and rng.below(2) == 0 { trips[from][to] = u32(rng.below(1000)) }
+    }
+  }
+
+  trips[0][3] = u32(rng.below(4000))
+  running = List.filled_by(3, _ => u32(rng.between(60, 150)))
+  stations = Stations { names: ["A", "B", "C", "D"], running }
+  Corridor { stations, trips, dwell: 45, layover: 180 }
+}
+
+fn plans_of_four_stations(fleet: Int) -> List<List<Service>> {
+  var plans = List<List<Service>>()
+  for (one, other) in [("x..x", "xx.x"), ("x..x", "x.xx"), ("xx.x", "x.xx")] {
+    for first in 0..fleet {
+      for second in 0..fleet - first {
+        local = service("xxxx", u32(fleet - first - second))
+        plans.push([local, service(one, u32(first)), service(other, u32(second))])
+      }
+    }
+  }
+
+  plans
+}
+
+test "with a capacity, it finds the best of all plans on four stations, even with no restarts" {
+  set_time_limit(120s)
+  corridor = busy_corridor(u64(each(0..16)))
+  expresses = [Express { stop_count: 2, buses: 3 }, Express { stop_count: 3, buses: 1 }]
+  baseline = old_plan(corridor, 14, expresses)
+  for limit in [u32(20), 120] {
+    for room in [-15, -3, 0, 5] {
+      capacity = max(fullest_bus(corridor, baseline.services) + room, 1)
+      choice = Choice.new(corridor, baseline, limit, capacity)
+      expect_unbeaten(choice, 0, _ => plans_of_four_stations(14))
+    }
+  }
+}
+
+test "with a capacity and too many plans to try, no small change improves the adopted one" {
+  set_time_limit(120s)
+  corridor = random_corridor(u64(each(0..8)), 11)
+  expresses = [Express { stop_count: 4, buses: 20 }, Express { stop_count: 7, buses: 20 }]
+  baseline = old_plan(corridor, 60, expresses)
+  for percent in [50, 90, 100] {
+    capacity = (fullest_bus(corridor, baseline.services) * percent).ceil_div(100)
+    expect_unbeaten(Choice.new(corridor, baseline, 90, capacity), 1, neighbors)
+  }
 }
