@@ -44,6 +44,7 @@ pub type Choice {
   claim if @crowding is some(loads) {
     loads.baseline.plan == @baseline.plan
       and loads.adopted.plan == @adopted.plan
+      and (@adopted != @baseline or loads.adopted == loads.baseline)
       and loads.adopted.overfill(loads.capacity) <= loads.baseline.overfill(loads.capacity)
   }
 

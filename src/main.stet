@@ -5,6 +5,7 @@ import system
 import ./choice { Choice }
 import ./corridor { Corridor, Seconds, parse_stations, parse_trips }
 import ./estimate { Comparison, Estimate, has_expresses, is_road_of, old_plan, segment_loads }
+import ./load_table { Capacity }
 import ./old_module { Express, OldModule }
 import ./plan { Buses }
 import ./report
@@ -26,12 +27,15 @@ claim before OldModule.journey_changes(road, _, _) {
   last read_corridor returned corridor and is_road_of(road, corridor)
 }
 
-claim before OldModule.segment_loads(road, trips, services) {
-  last read_corridor returned corridor
-    and is_road_of(road, corridor)
-    and trips == corridor.trips
-    and last choose returned choice
-    and (services == choice.baseline.plan.services or services == choice.adopted.plan.services)
+claim before OldModule.segment_loads(road, trips, _) {
+  last read_corridor returned corridor and is_road_of(road, corridor) and trips == corridor.trips
+}
+
+// Loads are slow to work out. With no capacity, they're only asked for once the plan is chosen.
+claim before OldModule.segment_loads(_, _, services) {
+  (last read_corridor(options) returned _ and options.capacity is not none)
+    or (last choose returned choice
+      and (services == choice.baseline.plan.services or services == choice.adopted.plan.services))
 }
 
 // Its answers only come in through the functions that check them.
@@ -48,11 +52,13 @@ claim before choose(corridor, options) {
 
 // Chooses where a corridor's express buses stop, and how to share its fleet, by riders' total time.
 data Options {
-  stations: cli.File,      // a CSV file with the columns station and seconds, in order
-  trips: cli.File,         // a CSV file with the columns from, to and trips (an hour)
-  fleet: Buses,            // the buses of all services together
-  expresses: Expresses,    // an express of the old plan, such as 7:30
-  limit: Seconds,          // the most that any journey may get longer
+  stations: cli.File,    // a CSV file with the columns station and seconds, in order
+  trips: cli.File,       // a CSV file with the columns from, to and trips (an hour)
+  fleet: Buses,          // the buses of all services together
+  expresses: Expresses,  // an express of the old plan, such as 7:30
+  limit: Seconds,        // the most that any journey may get longer
+  // the most that one bus holds; times don't count waiting for a bus with room
+  capacity: Capacity?,
   dwell: Seconds = 45,     // what a stop on the way adds to a ride
   layover: Seconds = 180,  // how long a bus stands at each terminal
   restarts: u32 = 100,     // how many times to shake the best plan and search again
@@ -68,6 +74,7 @@ Options is cli.Cli {
   fleet as "--fleet BUSES",
   expresses as "--express STOPS:BUSES",
   limit as "--limit SECONDS",
+  capacity as "--capacity RIDERS",
   dwell as "--dwell SECONDS",
   layover as "--layover SECONDS"
 }
@@ -126,10 +133,12 @@ fn check_stop_counts(expresses: [Express], station_count: Size) {
 }
 
 fn choose(corridor: Corridor, options: Options) -> Choice {
-  // A Choice keeps its rules for its own fleet, limit and old plan, so those must be the planner's.
+  // A Choice keeps its rules for its own fleet, limit, capacity and old plan, so those must be the
+  // planner's.
   claim if succeeds {
     result.corridor == corridor
       and result.limit == options.limit
+      and result.capacity() == options.capacity
       and result.adopted.plan.fleet == options.fleet
       and last old_plan returned plan
       and result.baseline.plan == plan
@@ -145,7 +154,7 @@ fn choose(corridor: Corridor, options: Options) -> Choice {
   claim if succeeds { last search.improve returned improved and result == improved }
 
   baseline = old_plan(corridor, options.fleet, options.expresses)
-  search.improve(Choice.new(corridor, baseline, options.limit), options.restarts)
+  search.improve(Choice.new(corridor, baseline, options.limit, options.capacity), options.restarts)
 }
 
 fn run(options: Options) {

@@ -247,3 +247,158 @@ test "wrong loads end the run with no report, though the plan is chosen" with sc
     }
   })
 }
+
+data Sample { stations: Text, trips: Text }
+
+const outbound_peak = Sample {
+  stations: "station,seconds\nNorte,\nPrado,120\nVirrey,120\nCentro,120\n",
+  trips: """
+    from,to,trips
+    Norte,Prado,200
+    Norte,Centro,3000
+    Prado,Virrey,100
+    Virrey,Centro,300
+    Centro,Norte,600
+    """,
+}
+
+const inbound_peak = Sample {
+  stations: "station,seconds\nNorte,\nPrado,100\nVirrey,140\nCentro,90\n",
+  trips: """
+    from,to,trips
+    Norte,Prado,0
+    Norte,Centro,410
+    Prado,Norte,930
+    Virrey,Prado,170
+    Centro,Norte,2410
+    Centro,Prado,620
+    Centro,Virrey,310
+    """,
+}
+
+fn expect_report(sample: Sample, options: Str, stdout: Str) {
+  with_tool(() => {
+    write_file("stations.csv", sample.stations)
+    write_file("trips.csv", sample.trips)
+    expect run_command("stations.csv trips.csv {options}") == CommandResult { stdout }
+  })
+}
+
+test "a capacity is a whole number from 1 up" with scenarios {
+  with_tool(() => {
+    command = "{files} --fleet 9 --express 2:4 --limit 0 --capacity"
+    expect run_command("{command} 1").exit_code == 0
+    for capacity in ["0", "-1", "1.5", "many", ""] {
+      outcome = run_command("{command}={capacity}")
+      expect outcome.exit_code == 2
+        and outcome.stdout == ""
+        and outcome.stderr.contains("--capacity")
+    }
+  })
+}
+
+test "the help shows the capacity, and what it leaves out" with scenarios {
+  with_tool(() => {
+    help = run_command("--help").stdout
+    expect help.contains("--capacity RIDERS") and help.contains("waiting for a bus with room")
+  })
+}
+
+test "a plan that fits is adopted in place of a faster one" with scenarios {
+  expect_report(
+    outbound_peak,
+    "--fleet 12 --express 3:4 --limit 120 --capacity 100",
+    """
+      A new plan is adopted. It saves an hour's riders 23.1 hours (4.5%).
+      They spend 493.2 hours waiting and riding, against 516.3 before.
+      This plan fits: its fullest bus carries 97, and the capacity is 100.
+
+      Stopping patterns
+              Old local  Old express 1  New local  New express 1
+      Buses           8              4          7              5
+      Norte        stop           stop       stop           stop
+      Prado        stop              -       stop              -
+      Virrey       stop           stop       stop              -
+      Centro       stop           stop       stop           stop
+
+      Fullest buses
+      Service        Segment          Per bus  Buses  Needed
+      Old local      Norte > Prado         94      8       8
+      Old express 1  Virrey > Centro       94      4       4
+      New local      Virrey > Centro       97      7       7
+      New express 1  Norte > Prado         82      5       5
+
+      Old plan's segment loads, in riders an hour
+      Segment          local  per bus  express 1  per bus
+      Norte > Prado     2150       94       1050       85
+      Prado > Virrey    2050       90       1050       85
+      Virrey > Centro   2145       94       1155       94
+      Centro > Virrey    390       17        210       17
+      Virrey > Prado     390       17        210       17
+      Prado > Norte      390       17        210       17
+
+      New plan's segment loads, in riders an hour
+      Segment          local  per bus  express 1  per bus
+      Norte > Prado     1836       92       1364       82
+      Prado > Virrey    1736       87       1364       82
+      Virrey > Centro   1936       97       1364       82
+      Centro > Virrey    327       16        273       16
+      Virrey > Prado     327       16        273       16
+      Prado > Norte      327       16        273       16
+
+      Journeys that lose, in seconds (600 riders an hour)
+      From    To      Riders    Old    New  Change
+      Norte   Virrey       0  320.4  375.0   +54.6
+      Virrey  Norte        0  320.4  375.0   +54.6
+      Virrey  Centro     300  171.2  210.0   +38.8
+      Centro  Virrey       0  171.2  210.0   +38.8
+      Norte   Prado      200  198.8  210.0   +11.3
+      Prado   Norte        0  198.8  210.0   +11.3
+      Prado   Virrey     100  198.8  210.0   +11.3
+      Prado   Centro       0  363.8  375.0   +11.3
+      Virrey  Prado        0  198.8  210.0   +11.3
+      Centro  Prado        0  363.8  375.0   +11.3
+
+      Journeys that gain, in seconds (3,600 riders an hour)
+      From    To      Riders    Old    New  Change
+      Norte   Centro    3000  485.4  458.2   -27.3
+      Centro  Norte      600  485.4  458.2   -27.3
+
+      """,
+  )
+}
+
+test "an overfull old plan stays if the limit allows no better one" with scenarios {
+  expect_report(
+    inbound_peak,
+    "--fleet 14 --express 2:3 --express 2:0 --limit 3 --capacity 80",
+    """
+      The old plan stays: no better plan was found for this limit and capacity.
+      An hour's riders spend 462.5 hours waiting and riding.
+      This plan is overfull: its fullest bus carries 83, and the capacity is 80.
+
+      Stopping patterns
+              Old local  Old express 1  Old express 2
+      Buses          11              3              0
+      Norte        stop           stop              -
+      Prado        stop              -              -
+      Virrey       stop              -              -
+      Centro       stop           stop              -
+
+      Fullest buses
+      Service        Segment          Per bus  Buses  Needed
+      Old local      Centro > Virrey      *83     11      12
+      Old express 1  Centro > Virrey       55      3       3
+
+      Old plan's segment loads, in riders an hour
+      Segment          local  per bus  express 1  per bus
+      Norte > Prado      310        9        100        9
+      Prado > Virrey     310        9        100        9
+      Virrey > Centro    310        9        100        9
+      Centro > Virrey   2755      *83        585       55
+      Virrey > Prado    2615       79        585       55
+      Prado > Norte     2755      *83        585       55
+
+      """,
+  )
+}

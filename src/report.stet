@@ -2,19 +2,36 @@
 import unicode { Align }
 import ./choice { Choice }
 import ./journeys { Journey, changed_journeys }
-import ./load_table { Load, LoadTable }
+import ./load_table { Capacity, Load, LoadTable, Riders, carries_at_most }
 import ./plan { Plan, Service }
 
 pub fn render(choice: Choice) -> Text {
   // Each table of loads is for the plan that it names.
   claim before LoadTable.of(corridor, _) { corridor == choice.corridor }
-  claim before loads(age, figures, names) {
+  claim before loads(age, figures, names, _) {
     names == choice.corridor.stations.names
       and ((age == "Old" and figures.plan == choice.baseline.plan)
         or (age == "New" and figures.plan == choice.adopted.plan))
   }
 
-  // Neither plan goes without one.
+  // With a capacity, the tables have the very figures that the plan was chosen by, and so does the
+  // line that says whether it fits.
+  claim before loads(age, figures, _, capacity) {
+    capacity == choice.capacity()
+      and if choice.crowding is some(crowding) {
+        figures == if age == "Old" { crowding.baseline } else { crowding.adopted }
+      }
+  }
+
+  claim before fit_line(figures, capacity) {
+    choice.crowding is some(crowding)
+      and figures == crowding.adopted
+      and capacity == crowding.capacity
+  }
+
+  claim if succeeds and choice.crowding is not none { fit_line returned _ }
+
+  // Neither plan goes without its loads.
   claim if succeeds {
     has_loads("Old") and (choice.adopted == choice.baseline or has_loads("New"))
   }
@@ -31,11 +48,14 @@ pub fn render(choice: Choice) -> Text {
   claim journey_table.calls.size <= 2
 
   names = choice.corridor.stations.names
+  tables = load_tables(choice)
   var sections: List<Text> = [summary(choice), patterns(choice)]
-  for (age, plan) in plans(choice) {
-    sections.push(loads(age, LoadTable.of(choice.corridor, plan), names))
+  if choice.crowding is some(crowding) {
+    sections[0].add(fit_line(crowding.adopted, crowding.capacity))
+    sections.push(fullest_buses(tables, names, crowding.capacity))
   }
 
+  for (age, figures) in tables { sections.push(loads(age, figures, names, choice.capacity())) }
   if choice.adopted != choice.baseline {
     changed = changed_journeys(choice)
     sections.push(journey_table("lose", changed.filter(journey => journey.change() > 0), names))
@@ -46,7 +66,7 @@ pub fn render(choice: Choice) -> Text {
 }
 
 spec fn has_loads(age: Str) -> Bool {
-  any loads(named, _, _) returned _ { named == age }
+  any loads(named, _, _, _) returned _ { named == age }
 }
 
 spec fn is_tabled(verb: Str, journeys: [Journey]) -> Bool {
@@ -60,17 +80,39 @@ fn plans(choice: Choice) -> List<(Text, Plan)> {
   named
 }
 
+fn load_tables(choice: Choice) -> List<(Text, LoadTable)> {
+  old_loads = choice.crowding?.baseline else LoadTable.of(choice.corridor, choice.baseline.plan)
+  if choice.adopted == choice.baseline { return [("Old", old_loads)] }
+
+  new_loads = choice.crowding?.adopted else LoadTable.of(choice.corridor, choice.adopted.plan)
+  [("Old", old_loads), ("New", new_loads)]
+}
+
 fn summary(choice: Choice) -> Text {
   before = choice.baseline.total(choice.corridor.trips)
   after = choice.adopted.total(choice.corridor.trips)
   if choice.adopted == choice.baseline {
-    return "The old plan stays: no plan was found that saves time within the limit.\n"
+    reason = if choice.capacity() is none {
+      "no plan was found that saves time within the limit"
+    } else {
+      "no better plan was found for this limit and capacity"
+    }
+
+    return "The old plan stays: {reason}.\n"
       + "An hour's riders spend {hours(before)} hours waiting and riding.\n"
   }
 
   percent = tenths(100 * (before - after), before)
   "A new plan is adopted. It saves an hour's riders {hours(before - after)} hours ({percent}%).\n"
     + "They spend {hours(after)} hours waiting and riding, against {hours(before)} before.\n"
+}
+
+fn fit_line(figures: LoadTable, capacity: Capacity) -> Text {
+  claim result.starts_with("This plan fits:") == carries_at_most(figures, capacity)
+
+  fullest = figures.fullest()
+  verdict = if fullest <= capacity { "fits" } else { "is overfull" }
+  "This plan {verdict}: its fullest bus carries {fullest}, and the capacity is {capacity}.\n"
 }
 
 fn patterns(choice: Choice) -> Text {
@@ -90,13 +132,36 @@ fn patterns(choice: Choice) -> Text {
   section("Stopping patterns", rows, text_columns: 1)
 }
 
-fn loads(age: Str, figures: LoadTable, names: [Text]) -> Text {
+fn fullest_buses(tables: [(Text, LoadTable)], names: [Text], capacity: Capacity) -> Text {
+  segments = segment_names(names)
+  var rows: List<List<Text>> = [["Service", "Segment", "Per bus", "Buses", "Needed"]]
+  for (age, figures) in tables {
+    for column in figures.columns {
+      at = column.fullest_row()
+      per_bus = column.loads[at].per_bus
+      buses = figures.plan.services[column.service].buses
+      needed = (per_bus * buses + capacity - 1) / capacity
+      rows.push([
+        "{age} {service_name(column.service)}",
+        segments[at],
+        per_bus_cell(per_bus, capacity),
+        "{buses}",
+        "{needed}",
+      ])
+    }
+  }
+
+  section("Fullest buses", rows, text_columns: 2)
+}
+
+fn loads(age: Str, figures: LoadTable, names: [Text], capacity: Capacity?) -> Text {
   var heading: List<Text> = ["Segment"]
   for column in figures.columns { heading.extend([service_name(column.service), "per bus"]) }
 
   var rows: List<List<Text>> = [heading]
   for at, segment in segment_names(names) {
-    rows.push(row(segment, figures.columns.flat_map(column => load_cells(column.loads[at]))))
+    cells = figures.columns.flat_map(column => load_cells(column.loads[at], capacity))
+    rows.push(row(segment, cells))
   }
 
   section("{age} plan's segment loads, in riders an hour", rows, text_columns: 1)
@@ -108,7 +173,13 @@ fn segment_names(names: [Text]) -> List<Text> {
   List.filled_by(passed.size - 1, at => "{passed[at]} > {passed[at + 1]}")
 }
 
-fn load_cells(load: Load) -> List<Text> { ["{load.riders}", "{load.per_bus}"] }
+fn load_cells(load: Load, capacity: Capacity?) -> List<Text> {
+  ["{load.riders}", per_bus_cell(load.per_bus, capacity)]
+}
+
+fn per_bus_cell(riders: Riders, capacity: Capacity?) -> Text {
+  if capacity is some(most) and riders > most { "*{riders}" } else { "{riders}" }
+}
 
 // Lists the largest changes first.
 fn journey_table(verb: Str, listed: [Journey], names: [Text]) -> Text {

@@ -5,7 +5,7 @@ import ./samples { four_stations, plan_of, service, trips_of }
 test "each load is printed on its own segment, in its own direction, under its own service" {
   trips = trips_of(4, [(0, 3, 540), (3, 0, 270), (0, 1, 18), (1, 2, 36), (2, 0, 54), (1, 0, 72)])
   plan = plan_of([service("xxxx", 5), service("xx.x", 0), service("x..x", 2)])
-  expect loads("Old", LoadTable.of(four_stations(trips), plan), ["A", "B", "C", "D"]) == """
+  expect loads("Old", LoadTable.of(four_stations(trips), plan), ["A", "B", "C", "D"], none) == """
     Old plan's segment loads, in riders an hour
     Segment  local  per bus  express 2  per bus
     A > B      378       21        180       20
