@@ -1,7 +1,7 @@
 // The rules for adopting a plan. The search may propose anything, since only a Choice decides.
 import ./corridor { Corridor, Seconds, Trips }
 import ./estimate { Comparison, Estimate, passenger_time }
-import ./load_table { Capacity, LoadTable, Riders }
+import ./load_table { Capacity, LoadTable, Riders, carries_at_most }
 import ./old_module { Times }
 import ./plan { Plan }
 
@@ -46,6 +46,11 @@ pub type Choice {
       and loads.adopted.plan == @adopted.plan
       and (@adopted != @baseline or loads.adopted == loads.baseline)
       and loads.adopted.overfill(loads.capacity) <= loads.baseline.overfill(loads.capacity)
+  }
+
+  // If every rider had room on the old plan's buses, they still do.
+  claim if @crowding is some(loads) and carries_at_most(loads.baseline, loads.capacity) {
+    carries_at_most(loads.adopted, loads.capacity)
   }
 
 spec fn keeps_rules(comparison: Comparison, trips: Trips, limit: Int) -> Bool {

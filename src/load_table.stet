@@ -20,13 +20,22 @@ pub data Column { service: Size, loads: List<Load> } where not loads.is_empty()
 // It has a column for each service that has buses. Only `LoadTable.of` makes one, so a plan can't
 // be paired with another plan's loads.
 pub type LoadTable { pub readonly plan: Plan, pub readonly columns: List<Column> }
+  where not columns.is_empty()
 
 pub fn LoadTable.of(corridor: Corridor, plan: Plan) -> LoadTable {
   require plan.station_count == corridor.size()
 
   // The loads are this plan's, and have passed their check.
   claim before segment_loads(on, of) { on == corridor and of == plan }
-  claim if succeeds { result.plan == plan and segment_loads returned _ }
+  claim if succeeds {
+    result.plan == plan
+      and last segment_loads returned checked
+      and every service, loads in checked {
+        plan.services[service].buses == 0 or any column in result.columns {
+          column.service == service and column.loads == round_trip(loads)
+        }
+      }
+  }
 
   var columns = List<Column>()
   for service, loads in segment_loads(corridor, plan) {

@@ -5,6 +5,7 @@ import random
 import ./choice { Choice, Score, has_same_terms }
 import ./estimate { Estimate }
 import ./moves { Move, every_plan, simple_moves, tidied, trades }
+import ./old_module { OldModule }
 import ./plan { Plan, Service }
 
 // The seed is fixed, so that the same input always gives the same plan.
@@ -29,6 +30,9 @@ pub fn improve(take choice: Choice, restarts: Size) -> Choice {
   claim if succeeds { has_same_terms(result, old choice) }
   claim before Estimate.of(corridor, _) { corridor == (old choice).corridor }
 
+  // With no capacity, it spends no time on loads.
+  claim before OldModule.segment_loads(_, _, _) { (old choice).capacity() is not none }
+
   // It restarts as often as it's asked to.
   claim if succeeds { Search.shake.calls.size == restarts }
 
@@ -40,6 +44,8 @@ pub fn improve(take choice: Choice, restarts: Size) -> Choice {
   best = search.descend(search.descend(best, simple), every_move)
 
   for _ in 0..restarts {
+    invariant has_same_terms(search.choice, old choice)
+
     found = search.descend(search.shake(best, simple), simple)
 
     // There are many more trades than simple moves, so they're only tried on a new best plan.
@@ -51,7 +57,11 @@ pub fn improve(take choice: Choice, restarts: Size) -> Choice {
   if search.choice.capacity() is not none
       and every_plan(start.services.size, start.station_count, start.fleet, few_plans)
         is some(plans) {
-    for services in plans { _ = search.visit(services) }
+    for services in plans {
+      invariant has_same_terms(search.choice, old choice)
+
+      _ = search.visit(services)
+    }
   }
 
   take search.choice
@@ -59,6 +69,9 @@ pub fn improve(take choice: Choice, restarts: Size) -> Choice {
 
 // Offers these services to the Choice. Returns none if they'd leave a trip impossible.
 fn Search.visit(edit self, take services: List<Service>) -> Position? {
+  claim has_same_terms(@choice, old @choice)
+  claim before OldModule.segment_loads(_, _, _) { old @choice.capacity() is not none }
+
   tidy = tidied(services)
   if @scores.get(tidy) is some(score) { return Position { services, score } }
 
@@ -69,15 +82,24 @@ fn Search.visit(edit self, take services: List<Service>) -> Position? {
 }
 
 fn Search.step(edit self, from: Position, move: Move) -> Position? {
+  claim has_same_terms(@choice, old @choice)
+
   @visit(try move.applied_to(from.services))
 }
 
 // Makes each move that helps, in a random order, until none does.
 fn Search.descend(edit self, take position: Position, take moves: List<Move>) -> Position {
+  claim has_same_terms(@choice, old @choice)
+  claim before OldModule.segment_loads(_, _, _) { old @choice.capacity() is not none }
+
   loop {
+    invariant has_same_terms(@choice, old @choice)
+
     before = position.score
     @rng.shuffle(edit moves)
     for move in moves {
+      invariant has_same_terms(@choice, old @choice)
+
       if @step(position, move) is some(next) and next.score.beats(position.score) {
         position = next
       }
@@ -89,7 +111,12 @@ fn Search.descend(edit self, take position: Position, take moves: List<Move>) ->
 
 // Makes some random moves, whether or not they help.
 fn Search.shake(edit self, take position: Position, moves: [Move]) -> Position {
+  claim has_same_terms(@choice, old @choice)
+  claim before OldModule.segment_loads(_, _, _) { old @choice.capacity() is not none }
+
   for _ in 0..@rng.between(2, moves.size) {
+    invariant has_same_terms(@choice, old @choice)
+
     move = moves[@rng.below(moves.size)]
     if @step(position, move) is some(next) { position = next }
   }
