@@ -17,5 +17,7 @@ trips = [[0] * STATIONS for _ in range(STATIONS)]
 for a, b in pairs(trips):
     trips[a][b] = rng.randint(0, 5 * weights[a] * weights[b])
 
-_, new_plan = checked_plans(road, trips, fleet=300, expresses=[(12, 70), (18, 70), (24, 60)], limit=90, restarts=2)
-assert new_plan is not None
+expresses = [(12, 70), (18, 70), (24, 60)]
+for capacity in [None, 160]:
+    _, new_plan = checked_plans(road, trips, 300, expresses, limit=90, restarts=2, capacity=capacity)
+    assert new_plan is not None

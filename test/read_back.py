@@ -1,10 +1,12 @@
 """Runs the built program, reads its whole report back, and checks it against the old module."""
 
 import itertools
+import math
 import os
 import re
 import subprocess
 import sys
+from fractions import Fraction
 
 sys.path.insert(0, os.path.join(os.path.dirname(os.path.abspath(__file__)), "..", "legacy"))
 from express_plan import Service, buses_an_hour, busiest_stations_plan, journey_times, segment_loads
@@ -15,9 +17,12 @@ PRINTED = 0.05 + ROUNDING  # and prints them to a tenth of a second.
 WHOLE = 0.5 + 1e-6  # It prints loads as whole riders.
 
 
-def checked_plans(road, trips, fleet, expresses, limit, restarts):
+def checked_plans(road, trips, fleet, expresses, limit, restarts, capacity=None):
     """Returns the report's old plan, and its new plan or None. Stations are named by their numbers."""
-    summary, patterns, old_loads, *rest = run(road, trips, fleet, expresses, limit, restarts).split("\n\n")
+    report = run(road, trips, fleet, expresses, limit, restarts, capacity)
+    if capacity is not None:
+        report = check_crowding(report, capacity)
+    summary, patterns, old_loads, *rest = report.split("\n\n")
     old_plan, new_plan = read_plans(patterns, len(trips), len(expresses))
     assert old_plan == [
         Service([stop and buses > 0 for stop in stops], buses)
@@ -57,13 +62,15 @@ def exact_changes(road, old_plan, new_plan):
     return {(a, b): best_choice(road, new_plan, a, b)[0] - best_choice(road, old_plan, a, b)[0] for a, b in journeys}
 
 
-def run(road, trips, fleet, expresses, limit, restarts):
+def run(road, trips, fleet, expresses, limit, restarts, capacity):
     with open("stations.csv", "w") as file:
         file.write("station,seconds\n" + "".join(f"{s},{seconds}\n" for s, seconds in enumerate([0, *road.running])))
     with open("trips.csv", "w") as file:
         file.write("from,to,trips\n" + "".join(f"{a},{b},{trips[a][b]}\n" for a, b in pairs(trips)))
 
     options = {"fleet": fleet, "limit": limit, "restarts": restarts, "dwell": road.dwell, "layover": road.layover}
+    if capacity is not None:
+        options["capacity"] = capacity
     command = [os.environ["PROGRAM"], "stations.csv", "trips.csv"]
     command += [f"--{name}={value}" for name, value in options.items()]
     command += [f"--express={stops}:{buses}" for stops, buses in expresses]
@@ -100,6 +107,30 @@ def check_loads(section, age, road, trips, plan):
             assert abs(int(per_bus) - expected / frequencies[number]) <= WHOLE
 
 
+def check_crowding(report, capacity):
+    """Checks all that a capacity adds against the printed load tables, and returns the report without it."""
+    summary, patterns, fullest_buses, *rest = report.split("\n\n")
+    buses = dict(zip(headings(patterns), map(int, rows(patterns)[0][1:]), strict=True))
+    expected, fullest = [["Fullest buses"], ["Service", "Segment", "Per bus", "Buses", "Needed"]], {}
+    for age, section in zip(["Old", "New"], rest):
+        segments, *columns = zip(*cells_of(section)[2:], strict=True)
+        for name, printed in zip(headings(section)[1::2], columns[1::2], strict=True):
+            figures = [int(cell.removeprefix("*")) for cell in printed]
+            assert [cell.startswith("*") for cell in printed] == [figure > capacity for figure in figures]
+            at, service = figures.index(max(figures)), f"{age} {name}"
+            needed = math.ceil(Fraction(buses[service] * figures[at], capacity))
+            expected.append([service, segments[at], printed[at], str(buses[service]), str(needed)])
+            fullest[age] = max(fullest.get(age, 0), figures[at])
+    assert cells_of(fullest_buses) == expected
+
+    adopted = fullest.get("New", fullest["Old"])
+    assert adopted <= max(fullest["Old"], capacity), "the new plan is more overfull than the old one"
+    first, second, third = summary.splitlines()
+    verdict = "fits" if adopted <= capacity else "is overfull"
+    assert third == f"This plan {verdict}: its fullest bus carries {adopted}, and the capacity is {capacity}."
+    return "\n\n".join([f"{first}\n{second}", patterns, *rest]).replace("*", " ")
+
+
 def check_journeys(section, verb, sign, trips, old, new):
     listed = {(int(a), int(b)): cells for a, b, *cells in rows(section)}
     assert len(listed) == len(rows(section))
@@ -133,7 +164,11 @@ def service_name(number):
 
 
 def headings(section):
-    return re.split(" {2,}", section.splitlines()[1].strip())
+    return cells_of(section)[1]
+
+
+def cells_of(section):
+    return [re.split(" {2,}", line.strip()) for line in section.splitlines()]
 
 
 def rows(section):

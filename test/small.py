@@ -9,8 +9,8 @@ from read_back import checked_plans, pairs
 from express_plan import Road  # read_back has put legacy/ on the path.
 
 rng = random.Random(1)
-plans = []
-for _ in range(60):
+plans, crowded_plans = [], []
+for capacity in [1, 10, 25, 50, 100] * 12:
     count = rng.randint(2, 7)
     road = Road([rng.randint(1, 150) for _ in range(count - 1)], rng.randint(0, 120), rng.randint(0, 200))
     trips = [[0] * count for _ in range(count)]
@@ -19,7 +19,9 @@ for _ in range(60):
 
     expresses = [(rng.randint(2, count), rng.choice([0, 1, 8, 25])) for _ in range(rng.randint(1, 3))]
     fleet = rng.randint(1, 30) + sum(buses for _, buses in expresses)
-    plans.append(checked_plans(road, trips, fleet, expresses, rng.choice([0, 30, 100_000]), restarts=3))
+    limit = rng.choice([0, 30, 100_000])
+    plans.append(checked_plans(road, trips, fleet, expresses, limit, restarts=3))
+    crowded_plans.append(checked_plans(road, trips, fleet, expresses, limit, restarts=3, capacity=capacity))
 
 
 def has_gap(plan):
@@ -31,6 +33,7 @@ def has_gap(plan):
 assert any(new is None for _, new in plans)
 assert any(has_gap(old) for old, _ in plans)
 assert any(new and has_gap(new) for _, new in plans)
+assert any(new is None for _, new in crowded_plans) and crowded_plans != plans
 
 # Here three expresses can carry every trip between them, and the local loses all of its buses.
 trips = [[0, 900, 300, 0, 0], [0, 0, 100, 900, 100], [0] * 5, [0, 0, 0, 0, 300], [0] * 5]
