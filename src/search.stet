@@ -11,8 +11,8 @@ import ./plan { Plan, Service }
 // The seed is fixed, so that the same input always gives the same plan.
 const seed = 1
 
-// With a capacity, every plan is tried if there are no more than this. That takes a few seconds.
-const few_plans = 20_000
+// With a capacity, every plan is tried if there are no more than this. That takes up to about 10 s.
+const few_plans = 50_000
 
 type Search {
   choice: Choice,

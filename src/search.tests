@@ -322,6 +322,26 @@ test "with a capacity, it finds the best of all plans on four stations, even wit
   }
 }
 
+// Four stations have 39,711 plans for this fleet, and descending ends a rider over the capacity.
+test "with a capacity, it finds a plan that fits among three expresses and 60 buses" {
+  set_time_limit(120s)
+  corridor = Corridor {
+    stations: Stations { names: ["A", "B", "C", "D"], running: [95, 124, 126] },
+    trips: [[0, 278, 464, 4610], [0, 0, 613, 0], [961, 0, 0, 672], [84, 796, 0, 0]],
+    dwell: 45,
+    layover: 180,
+  }
+
+  expresses = [
+    Express { stop_count: 3, buses: 2 },
+    Express { stop_count: 3, buses: 3 },
+    Express { stop_count: 2, buses: 10 },
+  ]
+
+  choice = Choice.new(corridor, old_plan(corridor, 60, expresses), 120, 32)
+  expect fullest_bus(corridor, improve(choice, 100).adopted.plan.services) <= 32
+}
+
 test "with a capacity and too many plans to try, no small change improves the adopted one" {
   set_time_limit(120s)
   corridor = random_corridor(u64(each(0..8)), 11)
