@@ -21,14 +21,28 @@ Then come both plans' stopping patterns and buses, their loads on each segment i
 | `--fleet BUSES` | The buses of all services together. |
 | `--express STOPS:BUSES` | One express of the old plan: its number of stops, with both terminals, and its buses. The local has the other buses. Add one with 0 buses, as in `--express 2:0`, to let the search open another express. |
 | `--limit SECONDS` | The most that any journey may get longer. |
+| `--capacity RIDERS` | The most that one bus holds, from 1 up. With it, the search looks for a plan that fits, as described below. |
 | `--dwell SECONDS` | What a stop on the way adds to a ride. The default is 45. |
 | `--layover SECONDS` | How long a bus stands at each terminal. The default is 180. |
 | `--restarts N` | How many times the search shakes its best plan and tries again. The default is 100. |
 
 The example takes about 5 seconds, 23 stations with two expresses about 20, and 40 stations with three about 3 minutes. Fewer restarts are quicker. The exit code is 0 with a report, 2 for bad input, 1 if the Python's answer fails a check, 3 if the output couldn't be written, 141 if its reader stopped early, as `head` does, and 101 if the Python crashes or gives a number that's out of range.
 
+## Fitting on the buses
+With `--capacity`, crowding is judged by the "per bus" figures, in whole riders, as the load tables print them. A plan's overfill is how far its fullest bus is above the capacity, or 0 if it fits. A new plan still has to save time within the limit. Among such plans and the old one, the least overfill wins, and then the least total time. **Times still don't count waiting for a bus with room.**
+
+The example's old plan has 62 riders on its fullest bus. With `--capacity 48`, the report begins:
+
+    A new plan is adopted. It saves an hour's riders 30.5 hours (1.9%).
+    They spend 1537.5 hours waiting and riding, against 1568.0 before.
+    This plan fits: its fullest bus carries 48, and the capacity is 48.
+
+If no plan that fits is found, the third line says that the plan is overfull, and the exit code is still 0. After the stopping patterns, the table `Fullest buses` gives each service's fullest segment, and as `Needed`, how many buses those same riders would take. There and in the load tables, a per bus figure above the capacity has a star, as in `*62`.
+
+A capacity makes the search up to about a third slower. If the corridor has no more than 50,000 plans, it also tries them all, which adds up to about 20 seconds, however few the restarts. On a larger one it may miss a plan that fits.
+
 ## The estimator
-A service's frequency is its buses divided by its round trip, so skipping stops also brings its buses round more often. Riders take the first bus among the services worth taking, and wait half the gap between those buses. Nobody changes buses, and **crowding isn't counted, so read the "per bus" columns before using a plan.**
+A service's frequency is its buses divided by its round trip, so skipping stops also brings its buses round more often. Riders take the first bus among the services worth taking, and wait half the gap between those buses. Nobody changes buses or waits for a bus with room. **Without `--capacity`, crowding isn't counted at all, so read the "per bus" columns before using a plan.**
 
 ## What's proved
 These hold for the adopted plan, whatever the search tries and whatever Python answers. Each proposed plan is checked as the program runs, and the proofs show that the checks are right and can't be skipped. Times are the estimator's, to the millisecond. The limit and the total also hold by a second measure, for close calls: the change that Python gives for each journey. That this is the exact change, rounded up, is only tested.
@@ -38,14 +52,17 @@ These hold for the adopted plan, whatever the search tries and whatever Python a
 - The local stops everywhere, and every service stops at both terminals. A new plan may leave the local no buses, but only if the expresses carry every trip.
 - There are no more expresses than were given. In the old plan, each has the buses and the number of stops that were given.
 - No journey is longer than under the old plan by more than `--limit`.
-- A new plan has less total passenger time than the old one. A plan that's considered, keeps these rules by both measures and beats the best so far is always adopted.
+- A new plan has less total passenger time than the old one, however well it fits.
+- With `--capacity`, the plan is never more overfull than the old one. If no per bus figure of the old plan is above the capacity, none of the adopted plan's is. That goes for every service that has buses. Working out those figures from the old module's loads is only tested.
+- A plan that's considered, keeps these rules by both measures and beats the best so far is always adopted, and no other is. It beats it by less total time, or with a capacity, by less overfill and then by less total time.
 
 These hold for the run as a whole.
 
 - The stations and the trips are parsed from what was read for each one's file, and the trips are matched to those stations.
 - The old rule is asked about the trips that were read, and the command line's fleet and expresses.
 - A plan's times and changes are the ones that the old module gave for that plan's services. Every plan is timed with the running times that were read, `--dwell` and `--layover`.
-- A plan's loads are the ones that the old module gave for that plan's services, on that same corridor, with the trips that were read. A table of loads is made for each plan.
+- A plan's loads are the ones that the old module gave for that plan's services, on that same corridor, with the trips that were read. A table of loads is made for the old plan and for the adopted one. Without a capacity, loads are worked out for no other.
+- With a capacity, those tables are made from the very figures that the plan was chosen by. The line on whether it fits is made from the adopted plan's, and says that it fits just when none of them is above `--capacity`.
 - The search restarts exactly `--restarts` times.
 - The report is made from the plan that the search returned, and a run that succeeds prints all of it.
 - With a new plan, each journey whose time changed is passed once to the table of losses or of gains, whichever fits, with its riders and both times. No other journey is.
@@ -63,6 +80,7 @@ The run ends with no report if one of these fails. It's proved that no old plan 
 ## What's only tested
 - The Python. Times, each service's share of the riders and its buses an hour are compared with a slow model in exact fractions, ties included. The old rule's ranking is tried on random trips, and the conversion to milliseconds on examples. On 80 close calls, and in the scripts below, that model also confirms that the printed plan keeps the limit and saves time.
 - Reading the command line and the files, with each separator, and with quotes, spaces and extra columns.
-- The report's text: its patterns, loads, riders per bus, journeys and totals. Scripts read the whole report back and check it against the old module, on 61 short corridors and one of 40 stations.
+- The report's text: its patterns, loads, riders per bus, stars, fullest buses, journeys and totals, and that the line on whether the plan fits is in it. Scripts read the whole report back and check it against the old module, on 61 short corridors and one of 40 stations. All but one of them are also run with a capacity.
 - That a new plan merges services with the same stops, and that the same input gives the same plan.
 - How good the search is. It finds the best of all plans on the tests' corridors of seven stations with one express, of six with two, and of five with three. On those of eleven, no change of one stop or one bus improves its plan. It may miss the best on others.
+- How good it is with a capacity. It finds the best of all plans on the tests' corridors of four stations, and on those of eleven, no change of one stop or one bus improves its plan. On the example, `--capacity 48` finds a plan that fits within half a minute.

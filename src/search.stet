@@ -11,7 +11,7 @@ import ./plan { Plan, Service }
 // The seed is fixed, so that the same input always gives the same plan.
 const seed = 1
 
-// With a capacity, every plan is tried if there are no more than this. That takes up to about 10 s.
+// With a capacity, every plan is tried if there are no more than this. That takes up to about 20 s.
 const few_plans = 50_000
 
 type Search {
