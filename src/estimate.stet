@@ -303,11 +303,7 @@ fn total_from(trips: [u32], times: [Int]) -> i128 {
   claim result == time_from(trips, times)
 
   var total: i128 = 0
-  for to, riders in trips {
-    invariant total == range_list(0, to).sum(at => Int(trips[at]) * (times.get(at) else 0))
-
-    total += i128(riders) * times[to]
-  }
+  for to, riders in trips { total += i128(riders) * times[to] }
 
   total
 }

@@ -25,6 +25,7 @@ pub fn changed_journeys(choice: Choice) -> List<Journey> {
         every other in 0..choice.corridor.size() { is_covered(choice, journeys, done, other) }
       }
 
+      // The journeys from this station are covered as far as the loop has come.
       invariant every done in 0..to { is_covered(choice, journeys, from, done) }
 
       invariant every journey in journeys {

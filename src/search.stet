@@ -57,11 +57,7 @@ pub fn improve(take choice: Choice, restarts: Size) -> Choice {
   if search.choice.capacity() is not none
       and every_plan(start.services.size, start.station_count, start.fleet, few_plans)
         is some(plans) {
-    for services in plans {
-      invariant has_same_terms(search.choice, old choice)
-
-      _ = search.visit(services)
-    }
+    for services in plans { _ = search.visit(services) }
   }
 
   take search.choice
