@@ -1,7 +1,7 @@
 # Notes
 
 ## Open questions
-None.
+- **May `--stop` force a plan that's slower or more overfull than the old one?** Its ticket says that a plan that makes the stops beats one that doesn't, "even one that's faster or fits better". Against the old plan, that clashes with rules 3, 4 and 7, which the ticket doesn't withdraw, so we kept them. If every plan that makes the stops breaks one of them, the old plan stays, and the report marks the stations that it skips. The planner then still has no plan that serves them.
 
 ## Rules that always hold
 1. I can still get from any station to any other on one bus.
@@ -12,10 +12,12 @@ None.
 6. The report hides no journey that gains or loses, and its loads account for every rider. They put nobody on a service that has no buses, and have nobody get on or off where it doesn't stop.
 7. With a capacity, the adopted plan is never more overfull than the old one.
 8. The report says that a plan fits just when no per bus figure in its load table is above the capacity.
+9. In a new plan, no bus passes a station that I named without stopping.
 
 ## Other rules
 - Crowding counts only with `--capacity`, a whole number from 1 up. It's judged by the per bus figures in whole riders, as the load tables print them. A plan's overfill is how far its highest figure is above the capacity, or 0 if it fits.
-- Among the old plan and the new ones that save time within the limit, the least overfill wins, and then the least total time.
+- Among the old plan and the new ones that make the required stops and save time within the limit, the least overfill wins, and then the least total time.
+- If the old plan skips a required stop, a new one needn't save time. It's enough that it keeps the limit, and is neither slower in total nor more overfull. An express with no buses skips nothing.
 - The limit protects a journey that nobody was counted making, and such a journey stays possible.
 - The limit is in seconds, added to a journey's waiting and riding together.
 - No trip needs a change of bus: one service stops at both of its ends.
@@ -25,7 +27,7 @@ None.
 - The local stops everywhere, and every service stops at both terminals. The old plan must leave the local a bus.
 - The old rule ranks stations by riders getting on and off, and a tie goes to the earlier station.
 - Riders let a slower bus pass if its ride takes exactly as long as waiting for the faster ones and riding them.
-- A plan that only ties with the old one isn't adopted. Each journey's change is rounded up to a millisecond for this, so a plan that saves less than a millisecond a rider may count as a tie.
+- A plan that only ties with the old one isn't adopted, unless the old one skips a required stop. Each journey's change is rounded up to a millisecond for this, so a plan that saves less than a millisecond a rider may count as a tie, or as slower.
 - The search may withdraw an express, which is then shown with 0 buses and no stops. It never runs more expresses than were given. In a new plan, services with the same stops are merged into the first of them.
 - The same input always gives the same plan.
 - A journey may worsen by exactly the limit, and by no fraction more.
