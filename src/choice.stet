@@ -3,7 +3,7 @@ import ./corridor { Corridor, Seconds, Trips }
 import ./estimate { Comparison, Estimate, passenger_time }
 import ./load_table { Capacity, LoadTable, Riders, carries_at_most }
 import ./old_module { Times }
-import ./plan { Plan }
+import ./plan { Plan, makes_stops }
 
 // What a bus holds, and both plans' loads to judge by it.
 pub data Crowding { capacity: Capacity, baseline: LoadTable, adopted: LoadTable }
@@ -12,7 +12,8 @@ pub data Crowding { capacity: Capacity, baseline: LoadTable, adopted: LoadTable 
 pub type Choice {
   pub readonly corridor: Corridor,
   pub readonly limit: Seconds,
-  pub readonly baseline: Estimate,  // the old plan
+  pub readonly required: List<Size>,  // the stations where a new plan's buses have to stop
+  pub readonly baseline: Estimate,    // the old plan
   pub readonly adopted: Estimate,
   pub readonly crowding: Crowding?,  // if the planner gave a capacity
   comparison: Comparison? = none,    // of the old plan with the adopted one, if that's new
@@ -23,6 +24,9 @@ pub type Choice {
 
   // No express is added. One that's withdrawn keeps its place, with no buses.
   claim @adopted.plan.services.size == @baseline.plan.services.size
+
+  // In a new plan, no bus passes a required station without stopping.
+  claim @adopted == @baseline or makes_stops(@adopted.plan, @required)
 
   // No journey worsens beyond the planner's limit.
   claim is_within_limit(@baseline.times, @adopted.times, @limit)
@@ -73,8 +77,8 @@ spec fn is_within_limit(before: Times, after: Times, limit: Int) -> Bool {
 pub data Score {
   excess: i128,  // how far journeys go beyond the limit, added up, in milliseconds
 
-  // This is none if there's no capacity, or if the plan breaks the limit or saves no time. That
-  // ranks last, since such a plan can't be adopted however well it fits.
+  // This is none if there's no capacity, or if the plan breaks a rule on times or stops. That ranks
+  // last, since such a plan can't be adopted however well it fits.
   overfill: Riders? = none,
   total: i128,  // passenger time, in milliseconds
 }
@@ -88,6 +92,7 @@ pub fn Choice.new(
   old_plan: Plan,
   limit: Seconds,
   capacity: Capacity? = none,
+  required: [Size] = [],
 ) -> Choice {
   require old_plan.station_count == corridor.size()
   claim before Estimate.of(timed_on, _) { timed_on == corridor }
@@ -96,6 +101,7 @@ pub fn Choice.new(
     result.corridor == corridor
       and result.limit == limit
       and result.capacity() == capacity
+      and result.required == required
       and result.baseline.plan == old_plan
       and result.adopted == result.baseline
   }
@@ -107,13 +113,14 @@ pub fn Choice.new(
     crowding = Crowding { capacity: riders, baseline: loads, adopted: loads }
   }
 
-  Choice { corridor, limit, baseline, adopted: baseline, crowding }
+  Choice { corridor, limit, required, baseline, adopted: baseline, crowding }
 }
 
 pub fn Choice.capacity(self) -> Capacity? { @crowding?.capacity }
 
-// Adopts the candidate if it saves time within the limit, and is better than the best so far.
-// Rounded times rule out most candidates quickly, and exact ones have the last word.
+// Adopts the candidate if it makes the required stops, keeps the rules on time, and is better than
+// the best so far. Rounded times rule out most candidates quickly, and exact ones have the last
+// word.
 pub fn Choice.consider(edit self, take candidate: Estimate) -> Score {
   require candidate.plan.station_count == @corridor.size()
   require candidate.plan.fleet == @baseline.plan.fleet
@@ -155,6 +162,7 @@ pub fn Choice.consider(edit self, take candidate: Estimate) -> Score {
   }
 
   if by_time.excess != 0 or by_time.total >= @baseline.total(@corridor.trips) { return by_time }
+  if candidate.plan.skips_any(@required) { return by_time }
 
   crowding = @crowding_with(candidate.plan)
   score = Score { ..by_time, overfill: overfill(crowding) }
@@ -222,14 +230,17 @@ fn Choice.settle(
 pub spec fn has_same_terms(one: Choice, other: Choice) -> Bool {
   one.corridor == other.corridor
     and one.limit == other.limit
+    and one.required == other.required
     and one.baseline == other.baseline
     and one.crowding?.capacity == other.crowding?.capacity
     and one.crowding?.baseline == other.crowding?.baseline
 }
 
-// By the rounded times, it's within the limit and saves time against the old plan.
+// It makes the required stops. By the rounded times, it's within the limit and saves time against
+// the old plan.
 spec fn seems_allowed(choice: Choice, candidate: Estimate) -> Bool {
-  is_within_limit(choice.baseline.times, candidate.times, choice.limit)
+  makes_stops(candidate.plan, choice.required)
+    and is_within_limit(choice.baseline.times, candidate.times, choice.limit)
     and passenger_time(choice.corridor.trips, candidate.times)
       < passenger_time(choice.corridor.trips, choice.baseline.times)
 }

@@ -55,9 +55,9 @@ fn new_choice() -> Choice {
   Choice.new(sample(), any_plan(), 60)
 }
 
-fn Choice.adopts(edit self, changes: [(Int, Int, Int)]) -> Bool {
+fn Choice.adopts(edit self, changes: [(Int, Int, Int)], express: Str = "x..x") -> Bool {
   answer_with(changes)
-  candidate = Estimate.of(sample(), plan_of([service("xxxx", 3), service("x..x", 2)]))
+  candidate = Estimate.of(sample(), plan_of([service("xxxx", 3), service(express, 2)]))
   _ = @consider(candidate)
   @adopted == candidate
 }
@@ -166,4 +166,30 @@ test "a plan that only seems to keep the rules gets no credit for fitting" {
   OldModule.exact = [(0, 3, gain), (1, 2, loss)]
   expect choice.consider(Estimate.of(sample(), any_plan())).overfill is none
   expect choice.adopted == choice.baseline
+}
+
+// The old plan's express stops at B, which is station 1, and skips C.
+fn choice_requiring(required: [Size], capacity: Capacity? = none) -> Choice {
+  answer_with([])
+  Choice.new(sample(), any_plan(), 60, capacity, required)
+}
+
+test "a plan that skips a required stop is refused, however fast it is and however well it fits" {
+  OldModule.fullest = 120.0
+  var choice = choice_requiring([1, 2], each(none, Capacity.of(100)))
+  OldModule.fullest = 50.0
+  for express in ["x..x", "xx.x", "x.xx"] { expect not choice.adopts([(0, 3, -9000)], express) }
+
+  OldModule.fullest = 120.0
+  expect choice.adopts([(0, 3, -1000)], "xxxx")
+}
+
+test "a required stop excuses no loss of time, broken limit or added overfill" {
+  OldModule.fullest = 120.0
+  var choice = choice_requiring([2], 100)
+  expect not choice.adopts([(1, 2, 1)], "x.xx")
+  expect not choice.adopts([(0, 3, -50_000), (1, 2, 60_001)], "x.xx")
+
+  OldModule.fullest = 121.0
+  expect not choice.adopts([(0, 3, -9000)], "x.xx")
 }

@@ -65,6 +65,28 @@ pub fn Plan.checked(take services: List<Service>, station_count: Size, fleet: Bu
   Plan { services, station_count, fleet }
 }
 
+// Says whether some bus passes this station without stopping.
+pub fn Plan.skips(self, station: Size) -> Bool {
+  require station < @station_count
+  claim result == not all_stop_at(@services, station)
+
+  @services.any(service => service.buses > 0 and not service.stops[station])
+}
+
+pub fn Plan.skips_any(self, stations: [Size]) -> Bool {
+  claim result == not makes_stops(self, stations)
+
+  stations.any(station => @skips(station))
+}
+
+pub spec fn all_stop_at(services: [Service], station: Int) -> Bool {
+  every service in services { service.buses == 0 or service.stops.get(station) == true }
+}
+
+pub spec fn makes_stops(plan: Plan, stations: [Size]) -> Bool {
+  every station in stations { all_stop_at(plan.services, station) }
+}
+
 fn Service.spans(self, station_count: Size) -> Bool {
   @stops.size == station_count and station_count > 0 and @stops[0] and @stops[station_count - 1]
 }

@@ -34,3 +34,10 @@ test "a service has to run from terminal to terminal" {
 }
 
 test "there is no plan without a service" { expect not is_plan([], 0) }
+
+test "a station is skipped if any express that has buses passes it" {
+  services = [service("xxxx", 1), service("x..x", 0), service("xxxx", 1), service("xx.x", 1)]
+  plan = Plan.checked(services, 4, 3) else panic("it's a plan")
+  expect List.filled_by(4, station => plan.skips(station)) == [false, false, true, false]
+  expect plan.skips_any([1, 2]) and not plan.skips_any([0, 1]) and not plan.skips_any([])
+}
