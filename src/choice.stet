@@ -32,8 +32,11 @@ pub type Choice {
   claim is_within_limit(@baseline.times, @adopted.times, @limit)
 
   // A plan with more total passenger time is never adopted. Nor are riders made to learn new stops
-  // for nothing.
+  // for nothing: a new plan saves time, unless the old one skips a required stop.
+  claim passenger_time(@corridor.trips, @adopted.times)
+    <= passenger_time(@corridor.trips, @baseline.times)
   claim @adopted == @baseline
+    or not makes_stops(@baseline.plan, @required)
     or passenger_time(@corridor.trips, @adopted.times)
       < passenger_time(@corridor.trips, @baseline.times)
 
@@ -42,7 +45,7 @@ pub type Choice {
     or (@comparison is some(exact)
       and exact.before == @baseline.plan
       and exact.after == @adopted.plan
-      and keeps_rules(exact, @corridor.trips, @limit))
+      and keeps_rules(exact, @corridor.trips, @limit, makes_stops(@baseline.plan, @required)))
 
   // The adopted plan is never more overfull than the old one, each by its own loads.
   claim if @crowding is some(loads) {
@@ -57,10 +60,15 @@ pub type Choice {
     carries_at_most(loads.adopted, loads.capacity)
   }
 
-spec fn keeps_rules(comparison: Comparison, trips: Trips, limit: Int) -> Bool {
-  passenger_time(trips, comparison.changes) < 0 and every row in comparison.changes {
-    every change in row { change <= 1000 * limit }
-  }
+spec fn keeps_rules(comparison: Comparison, trips: Trips, limit: Int, must_save: Bool) -> Bool {
+  is_fast_enough(passenger_time(trips, comparison.changes), must_save)
+    and every row in comparison.changes {
+      every change in row { change <= 1000 * limit }
+    }
+}
+
+spec fn is_fast_enough(added_time: Int, must_save: Bool) -> Bool {
+  added_time < 0 or (added_time == 0 and not must_save)
 }
 
 spec fn is_within_limit(before: Times, after: Times, limit: Int) -> Bool {
@@ -140,12 +148,7 @@ pub fn Choice.consider(edit self, take candidate: Estimate) -> Score {
         and is_crowding_with(old self, old candidate.plan, crowding)
         and if is_better(old self, old candidate, crowding) {
           last Comparison.of returned exact
-            and @adopted
-              == if keeps_rules(exact, @corridor.trips, @limit) {
-                old candidate
-              } else {
-                old @adopted
-              }
+            and @adopted == if is_allowed(self, exact) { old candidate } else { old @adopted }
         } else {
           @adopted == old @adopted
         }
@@ -161,20 +164,30 @@ pub fn Choice.consider(edit self, take candidate: Estimate) -> Score {
     total: candidate.total(@corridor.trips),
   }
 
-  if by_time.excess != 0 or by_time.total >= @baseline.total(@corridor.trips) { return by_time }
+  most_time = @baseline.total(@corridor.trips) - @least_saving()
+  if by_time.excess != 0 or by_time.total > most_time { return by_time }
   if candidate.plan.skips_any(@required) { return by_time }
 
   crowding = @crowding_with(candidate.plan)
   score = Score { ..by_time, overfill: overfill(crowding) }
   best = Score { excess: 0, overfill: overfill(@crowding), total: @adopted.total(@corridor.trips) }
-  if not score.beats(best) { return score }
+  wins_tie = score == best and @adopted.plan.skips_any(@required)
+  if not (score.beats(best) or wins_tie) { return score }
 
   exact = Comparison.of(@corridor, @baseline.plan, candidate.plan)
   match @settle(candidate, crowding, exact) {
     :adopted => score
-    :saves_nothing => by_time
+    :too_slow => by_time
     :over_limit => Score { ..by_time, excess: 1 }  // It's over by less than a millisecond.
   }
+}
+
+// Returns the milliseconds that a new plan has to save. If the old plan skips a required stop, it's
+// enough to tie with it.
+fn Choice.least_saving(self) -> Int {
+  claim result == if makes_stops(@baseline.plan, @required) { 1 } else { 0 }
+
+  if @baseline.plan.skips_any(@required) { 0 } else { 1 }
 }
 
 // Returns what `crowding` would be if this plan were adopted.
@@ -198,7 +211,7 @@ fn overfill(crowding: Crowding?) -> Riders? {
   crowding.map(known => known.adopted.overfill(known.capacity))
 }
 
-type Verdict = adopted | saves_nothing | over_limit
+type Verdict = adopted | too_slow | over_limit
 
 // Adopts the candidate if it keeps the rules exactly too.
 fn Choice.settle(
@@ -214,11 +227,10 @@ fn Choice.settle(
   proved require is_crowding_with(self, candidate.plan, crowding)
   proved require seems_allowed(self, candidate) and is_better(self, candidate, crowding)
   claim has_same_terms(self, old self)
-  claim @adopted
-    == old (if keeps_rules(exact, @corridor.trips, @limit) { candidate } else { @adopted })
+  claim @adopted == old (if is_allowed(self, exact) { candidate } else { @adopted })
 
   if exact.changes.any(row => row.any(change => change > 1000 * Int(@limit))) { return :over_limit }
-  if exact.total(@corridor.trips) >= 0 { return :saves_nothing }
+  if exact.total(@corridor.trips) > -@least_saving() { return :too_slow }
 
   @adopted = candidate
   @crowding = crowding
@@ -236,13 +248,18 @@ pub spec fn has_same_terms(one: Choice, other: Choice) -> Bool {
     and one.crowding?.baseline == other.crowding?.baseline
 }
 
-// It makes the required stops. By the rounded times, it's within the limit and saves time against
+// It makes the required stops. By the rounded times, it's within the limit and fast enough against
 // the old plan.
 spec fn seems_allowed(choice: Choice, candidate: Estimate) -> Bool {
   makes_stops(candidate.plan, choice.required)
     and is_within_limit(choice.baseline.times, candidate.times, choice.limit)
-    and passenger_time(choice.corridor.trips, candidate.times)
-      < passenger_time(choice.corridor.trips, choice.baseline.times)
+    and wins_on_time(choice, candidate, choice.baseline)
+}
+
+// It keeps those rules by the exact times too.
+spec fn is_allowed(choice: Choice, exact: Comparison) -> Bool {
+  must_save = makes_stops(choice.baseline.plan, choice.required)
+  keeps_rules(exact, choice.corridor.trips, choice.limit, must_save)
 }
 
 // Against the best so far, the least overfill wins, and then the least total time.
@@ -253,8 +270,14 @@ spec fn is_better(choice: Choice, candidate: Estimate, crowding: Crowding?) -> B
     if after != before { return after < before }
   }
 
-  passenger_time(choice.corridor.trips, candidate.times)
-    < passenger_time(choice.corridor.trips, choice.adopted.times)
+  wins_on_time(choice, candidate, choice.adopted)
+}
+
+// A tie goes to the rival, unless that skips a required stop.
+spec fn wins_on_time(choice: Choice, candidate: Estimate, rival: Estimate) -> Bool {
+  trips = choice.corridor.trips
+  added_time = passenger_time(trips, candidate.times) - passenger_time(trips, rival.times)
+  is_fast_enough(added_time, makes_stops(rival.plan, choice.required))
 }
 
 fn excess(before: Estimate, after: Estimate, limit: Seconds) -> i128 {

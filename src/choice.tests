@@ -193,3 +193,18 @@ test "a required stop excuses no loss of time, broken limit or added overfill" {
   OldModule.fullest = 121.0
   expect not choice.adopts([(0, 3, -9000)], "x.xx")
 }
+
+test "a tie is enough only against an old plan that skips a required stop" {
+  OldModule.fullest = 120.0
+  station = each(1, 2)
+  var choice = choice_requiring([station], each(none, Capacity.of(100)))
+  expect choice.adopts([], "xxxx") == (station == 2)
+  expect not choice.adopts([], "x.xx")
+}
+
+test "a plan that only seems to tie is refused, though it makes a required stop" {
+  var choice = choice_requiring([2])
+  OldModule.exact = [(1, 2, 1)]
+  _ = choice.consider(Estimate.of(sample(), plan_of([service("xxxx", 3), service("x.xx", 2)])))
+  expect choice.adopted == choice.baseline
+}

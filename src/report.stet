@@ -102,7 +102,8 @@ fn summary(choice: Choice) -> Text {
       + "An hour's riders spend {hours(before)} hours waiting and riding.\n"
   }
 
-  percent = tenths(100 * (before - after), before)
+  // With no riders both totals are 0, and a plan may still be adopted for its stops.
+  percent: Text = if after == before { "0.0" } else { tenths(100 * (before - after), before) }
   "A new plan is adopted. It saves an hour's riders {hours(before - after)} hours ({percent}%).\n"
     + "They spend {hours(after)} hours waiting and riding, against {hours(before)} before.\n"
 }

@@ -1,3 +1,4 @@
+import ./estimate { Estimate }
 import ./samples { four_stations, plan_of, service, trips_of }
 
 // The local comes 18 times an hour and express 2 comes 9, so they share the trips between the
@@ -34,3 +35,15 @@ test "journeys are listed with the largest change first" {
 }
 
 expect journey_table("lose", [], ["A", "B"]) == "No journeys lose.\n"
+
+test "with no riders, a plan that's adopted for its stops saves nothing" {
+  corridor = four_stations(trips_of(4, []))
+  baseline = plan_of([service("xxxx", 5), service("x..x", 2)])
+  var choice = Choice.new(corridor, baseline, 600, required: [1])
+  _ = choice.consider(Estimate.of(corridor, plan_of([service("xxxx", 5), service("xx.x", 2)])))
+  expect summary(choice) == """
+    A new plan is adopted. It saves an hour's riders 0.0 hours (0.0%).
+    They spend 0.0 hours waiting and riding, against 0.0 before.
+
+    """
+}
