@@ -1,5 +1,5 @@
 // The small changes that the search makes to a plan's services. The local's stops never change, and
-// nor do the terminals.
+// an express's change only at the `skippable` stations.
 import ./plan { Buses, Service }
 
 pub type Move =
@@ -8,12 +8,31 @@ pub type Move =
   | trade(express: Size, one: Size, other: Size)
   | give(from: Size, to: Size, count: Buses)  // move buses between services
 
+// Returns the stations that an express may skip: all but the terminals and the required stops.
+pub fn skippable_stations(station_count: Size, required: [Size]) -> List<Size> {
+  var stations = List<Size>()
+  for station in 1..station_count - 1 {
+    if not required.has(station) { stations.push(station) }
+  }
+
+  stations
+}
+
+// Adds these stops to every service, even one with no buses, since it may be given some later.
+pub fn with_stops(take services: List<Service>, stations: [Size]) -> List<Service> {
+  for edit service in services {
+    for station in stations { service.stops[station] = true }
+  }
+
+  services
+}
+
 // Returns each way to add a stop, to drop one or to move buses. Buses move in powers of two, so
 // that a large fleet is shared out in a few steps.
-pub fn simple_moves(service_count: Size, station_count: Size, fleet: Buses) -> List<Move> {
+pub fn simple_moves(service_count: Size, skippable: [Size], fleet: Buses) -> List<Move> {
   var moves = List<Move>()
   for express in 1..service_count {
-    for station in 1..station_count - 1 { moves.push(:toggle(express, station)) }
+    for station in skippable { moves.push(:toggle(express, station)) }
   }
 
   for from in 0..service_count {
@@ -29,11 +48,11 @@ pub fn simple_moves(service_count: Size, station_count: Size, fleet: Buses) -> L
   moves
 }
 
-pub fn trades(service_count: Size, station_count: Size) -> List<Move> {
+pub fn trades(service_count: Size, skippable: [Size]) -> List<Move> {
   var moves = List<Move>()
   for express in 1..service_count {
-    for one in 1..station_count - 1 {
-      for other in one + 1..station_count - 1 { moves.push(:trade(express, one, other)) }
+    for at, one in skippable {
+      for other in skippable[at + 1..] { moves.push(:trade(express, one, other)) }
     }
   }
 
@@ -82,10 +101,11 @@ pub fn tidied(take services: List<Service>) -> List<Service> {
 pub fn every_plan(
   service_count: Size,
   station_count: Size,
+  skippable: [Size],
   fleet: Buses,
   most: Size,
 ) -> List<List<Service>>? {
-  patterns = try every_pattern(station_count, most)
+  patterns = try every_pattern(station_count, skippable, most)
   idle = Service { stops: List.filled(station_count, true), buses: 0 }
   var plans: List<List<Service>> = [[Service { ..idle, buses: fleet }]]
   for express in 1..service_count {
@@ -109,13 +129,18 @@ pub fn every_plan(
   plans
 }
 
-// Returns every choice of stops that has both terminals, or none if there are more than `most`.
-fn every_pattern(station_count: Size, most: Size) -> List<List<Bool>>? {
-  var patterns: List<List<Bool>> = [[true]]
-  for _ in 1..station_count - 1 {
-    patterns = patterns.flat_map(stops => [stops + [false], stops + [true]])
+// Returns every choice of stops, or none if there are more than `most`.
+fn every_pattern(station_count: Size, skippable: [Size], most: Size) -> List<List<Bool>>? {
+  var patterns: List<List<Bool>> = [List.filled(station_count, true)]
+  for station in skippable {
+    patterns = patterns.flat_map(stops => {
+      var skipping = copy stops
+      skipping[station] = false
+      [skipping, stops]
+    })
+
     if patterns.size > most { return none }
   }
 
-  patterns.map(stops => stops + [true])
+  patterns
 }

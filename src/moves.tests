@@ -22,7 +22,8 @@ test "services with the same stops are merged, and one with no buses loses its p
 }
 
 test "moves keep the fleet, the local's stops and the terminals" (picks: List<u8>) {
-  moves = simple_moves(3, 5, 9) + trades(3, 5)
+  skippable = skippable_stations(5, [])
+  moves = simple_moves(3, skippable, 9) + trades(3, skippable)
   var services = sample() + [service("x.x.x", 2)]
   for pick in picks {
     services = moves[pick % moves.size].applied_to(services) else continue
@@ -37,12 +38,27 @@ test "moves keep the fleet, the local's stops and the terminals" (picks: List<u8
 // Four stations allow three expresses. With five buses, the local runs alone in one plan, with one
 // express in 3 * 5, and with two in 3 * 10.
 test "every plan is listed once, unless there are too many" {
-  plans = every_plan(3, 4, 5, 46) else panic("there are 46")
+  plans = every_plan(3, 4, [1, 2], 5, 46) else panic("there are 46")
   expect plans.size == 46
   expect Set.of(plans.map(services => services.sorted_by(one => one.stops))).size == 46
   expect plans.all(services => tidied(services) == services)
   expect plans.all(services => services.sum(one => Int(one.buses)) == 5)
-  expect every_plan(3, 4, 5, 45) is none
-  expect every_plan(2, 100, 5, 46) is none
-  expect every_plan(2, 3, Buses.max_value(), 46) is none
+  expect every_plan(3, 4, [1, 2], 5, 45) is none
+  expect every_plan(2, 100, skippable_stations(100, []), 5, 46) is none
+  expect every_plan(2, 3, [1], Buses.max_value(), 46) is none
+}
+
+test "a required stop is added to every service, and no move or listed plan drops it" {
+  services = with_stops(sample() + [service("x...x", 0)], [2, 4])
+  expect services == [service("xxxxx", 5), service("xxx.x", 2), service("x.x.x", 0)]
+
+  skippable = skippable_stations(5, [4, 2, 2])
+  expect skippable == [1, 3]
+
+  moves = simple_moves(3, skippable, 7) + trades(3, skippable)
+  listed = every_plan(3, 5, skippable, 5, 46) else panic("there are as many as on four stations")
+  expect listed.size == 46
+  for plan in listed + moves.filter_map(move => move.applied_to(services)) {
+    expect plan.all(one => one.stops[2])
+  }
 }

@@ -4,14 +4,14 @@
 import random
 import ./choice { Choice, Score, has_same_terms }
 import ./estimate { Estimate }
-import ./moves { Move, every_plan, simple_moves, tidied, trades }
+import ./moves { Move, every_plan, simple_moves, skippable_stations, tidied, trades, with_stops }
 import ./old_module { OldModule }
 import ./plan { Plan, Service }
 
 // The seed is fixed, so that the same input always gives the same plan.
 const seed = 1
 
-// With a capacity, every plan is tried if there are no more than this. That takes up to about 20 s.
+// With a capacity or required stops, every plan is tried if there are no more than this.
 const few_plans = 50_000
 
 type Search {
@@ -37,10 +37,12 @@ pub fn improve(take choice: Choice, restarts: Size) -> Choice {
   claim if succeeds { Search.shake.calls.size == restarts }
 
   start = copy choice.adopted.plan
-  simple = simple_moves(start.services.size, start.station_count, start.fleet)
-  every_move = simple + trades(start.services.size, start.station_count)
+  skippable = skippable_stations(start.station_count, choice.required)
+  simple = simple_moves(start.services.size, skippable, start.fleet)
+  every_move = simple + trades(start.services.size, skippable)
   var search = Search { choice, scores: Map(), rng: random.new(seed) }
-  var best = search.visit(start.services) else panic("tidying a plan leaves a plan")
+  var best = search.visit(with_stops(start.services, search.choice.required))
+    else panic("adding stops to a plan and tidying it leaves a plan")
   best = search.descend(search.descend(best, simple), every_move)
 
   for _ in 0..restarts {
@@ -53,9 +55,10 @@ pub fn improve(take choice: Choice, restarts: Size) -> Choice {
   }
 
   // A small change can send a crowd to another service, so the plan that fits best may have only
-  // bad neighbors, and no descent leads to it.
-  if search.choice.capacity() is not none
-      and every_plan(start.services.size, start.station_count, start.fleet, few_plans)
+  // bad neighbors, and no descent leads to it. Nor may any lead to the few plans that make the
+  // required stops within the limit.
+  if (search.choice.capacity() is not none or not search.choice.required.is_empty())
+      and every_plan(start.services.size, start.station_count, skippable, start.fleet, few_plans)
         is some(plans) {
     for services in plans { _ = search.visit(services) }
   }

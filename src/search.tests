@@ -2,6 +2,7 @@ import ./corridor { Corridor, Seconds, Stations }
 import ./estimate { old_plan }
 import ./old_module { Express, OldModule, Road, Times }
 import ./samples { four_stations, plan_of, random_corridor, service, trips_of }
+import ./load_table { Capacity }
 
 fn improved(corridor: Corridor, services: [Service], limit: Seconds) -> List<Service> {
   copy improve(Choice.new(corridor, plan_of(services), limit), 20).adopted.plan.services
@@ -266,14 +267,22 @@ fn allowed(
   outcomes
 }
 
-// Expects the search to keep the rules, and to do as well as the old plan and all of its rivals.
+fn serves(services: [Service], stations: [Size]) -> Bool {
+  services.all(one => one.buses == 0 or stations.all(station => one.stops[station]))
+}
+
+// Expects the search to keep the rules, and to do as well as the old plan and all of its rivals
+// that make the required stops.
 fn expect_unbeaten(choice: Choice, restarts: Size, rivals: fn([Service]) -> List<List<Service>>) {
-  capacity = choice.capacity() else panic("these tests have a capacity")
+  capacity = choice.capacity() else Int.max_value()
   baseline = choice.baseline.plan
   found = improve(choice, restarts).adopted.plan.services
   total = cost(choice.corridor, times_of(choice.corridor, baseline.services), found, choice.limit)
     else panic("the plan breaks the limit")
-  best = allowed(choice.corridor, baseline, choice.limit, rivals(found))
+  expect found == baseline.services or serves(found, choice.required)
+
+  serving = rivals(found).filter(services => serves(services, choice.required))
+  best = allowed(choice.corridor, baseline, choice.limit, serving)
     .map(((fullest, time)) => (max(fullest - capacity, 0), time))
     .min()
   expect best == (max(fullest_bus(choice.corridor, found) - capacity, 0), total)
@@ -351,4 +360,59 @@ test "with a capacity and too many plans to try, no small change improves the ad
     capacity = (fullest_bus(corridor, baseline.services) * percent).ceil_div(100)
     expect_unbeaten(Choice.new(corridor, baseline, 90, capacity), 1, neighbors)
   }
+}
+
+test "an express that has to stop everywhere is merged into the local" {
+  corridor = four_stations(trips_of(4, [(0, 3, 100), (1, 2, 400)]))
+  baseline = plan_of([service("xxxx", 5), service("x..x", 5)])
+  expect improve(Choice.new(corridor, baseline, 600, required: [1, 2]), 20).adopted.plan.services
+    == [service("xxxx", 10), service("xxxx", 0)]
+}
+
+fn plans_of_six_stations(fleet: Int) -> List<List<Service>> {
+  patterns = patterns_of_six()
+  var plans = List<List<Service>>()
+  for at, one in patterns {
+    for other in patterns[at + 1..] {
+      for first in 0..fleet {
+        for second in 0..fleet - first {
+          local = service("xxxxxx", u32(fleet - first - second))
+          plans.push([local, service(one, u32(first)), service(other, u32(second))])
+        }
+      }
+    }
+  }
+
+  plans
+}
+
+test "with required stops, it finds the best of all plans on six stations, even with no restarts" {
+  set_time_limit(120s)
+  number = each(0..16)
+  corridor = random_corridor(u64(number), 6)
+  required: List<Size> = [1 + number % 4, number % 6]
+  expresses = [Express { stop_count: 3, buses: 3 }, Express { stop_count: 2, buses: 0 }]
+  baseline = old_plan(corridor, 8, expresses)
+  for limit in [u32(60), 600] {
+    for capacity in [none, Capacity.of(max(fullest_bus(corridor, baseline.services) - 3, 1))] {
+      choice = Choice.new(corridor, baseline, limit, capacity, required)
+      expect_unbeaten(choice, 0, _ => plans_of_six_stations(8))
+    }
+  }
+}
+
+test "with required stops and too many plans to try, no small change improves the adopted one" {
+  set_time_limit(120s)
+  var repaired = 0
+  for number in 0..8 {
+    corridor = random_corridor(u64(number), 11)
+    expresses = [Express { stop_count: 4, buses: 20 }, Express { stop_count: 7, buses: 20 }]
+    baseline = old_plan(corridor, 60, expresses)
+    expect_unbeaten(Choice.new(corridor, baseline, 90, required: [3, 7]), 1, found => {
+      if serves(found, [3, 7]) and not serves(baseline.services, [3, 7]) { repaired += 1 }
+      neighbors(found)
+    })
+  }
+
+  expect repaired > 0
 }
