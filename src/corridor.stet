@@ -115,15 +115,25 @@ pub fn parse_stations(text: Str) -> Stations {
   Stations { names, running }
 }
 
+// A name has to match exactly, apart from the spaces around it.
+pub fn find_station(names: [Text], name: Str) -> Size? {
+  claim if result is some(station) {
+    station < names.size and names[station] == unicode.trim(name)
+  }
+
+  claim (result is none) == not names.has(unicode.trim(name))
+
+  names.find(unicode.trim(name))
+}
+
 // A pair of stations that has no row has no trips.
 pub fn parse_trips(text: Str, names: [Text]) -> Trips {
   var trips = List.filled(names.size, List.filled(names.size, u32(0)))
   var counted = Set<(Int, Int)>()
   each_row<TripRow>(text, (row, line) => {
-    from = names.find(unicode.trim(row.from))
+    from = find_station(names, row.from)
       else fail BadRow { line, mistake: :unknown_station(row.from) }
-    to = names.find(unicode.trim(row.to))
-      else fail BadRow { line, mistake: :unknown_station(row.to) }
+    to = find_station(names, row.to) else fail BadRow { line, mistake: :unknown_station(row.to) }
     if from == to and row.trips > 0 { fail BadRow { line, mistake: :same_station } }
     if counted.has((from, to)) { fail BadRow { line, mistake: :repeated_pair } }
     counted.add((from, to))

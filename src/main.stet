@@ -3,7 +3,7 @@ import cli
 import io
 import system
 import ./choice { Choice }
-import ./corridor { Corridor, Seconds, parse_stations, parse_trips }
+import ./corridor { Corridor, Seconds, find_station, parse_stations, parse_trips }
 import ./estimate { Comparison, Estimate, has_expresses, is_road_of, old_plan, segment_loads }
 import ./load_table { Capacity }
 import ./old_module { Express, OldModule }
@@ -46,7 +46,7 @@ claim before read_corridor(options) {
   any cli.read<Options>(_, _, _, _, _) returned given { given == options }
 }
 
-claim before choose(corridor, options) {
+claim before choose(corridor, options, _) {
   last read_corridor(given) returned as_read and corridor == as_read and options == given
 }
 
@@ -59,6 +59,7 @@ data Options {
   limit: Seconds,        // the most that any journey may get longer
   // the most that one bus holds; times don't count waiting for a bus with room
   capacity: Capacity?,
+  stops: List<Text>,       // a station where every express of a new plan has to stop
   dwell: Seconds = 45,     // what a stop on the way adds to a ride
   layover: Seconds = 180,  // how long a bus stands at each terminal
   restarts: u32 = 100,     // how many times to shake the best plan and search again
@@ -75,6 +76,7 @@ Options is cli.Cli {
   expresses as "--express STOPS:BUSES",
   limit as "--limit SECONDS",
   capacity as "--capacity RIDERS",
+  stops as "--stop STATION",
   dwell as "--dwell SECONDS",
   layover as "--layover SECONDS"
 }
@@ -132,13 +134,31 @@ fn check_stop_counts(expresses: [Express], station_count: Size) {
   }
 }
 
-fn choose(corridor: Corridor, options: Options) -> Choice {
-  // A Choice keeps its rules for its own fleet, limit, capacity and old plan, so those must be the
-  // planner's.
+fn find_stops(wanted: [Text], names: [Text]) -> List<Size> {
+  claim succeeds == every name in wanted { find_station(names, name) is not none }
+  claim if succeeds {
+    result.size == wanted.size
+      and every at, name in wanted { find_station(names, name) == result[at] }
+  }
+
+  var stations = List<Size>()
+  for name in wanted {
+    station =
+      find_station(names, name) else fail bad_input("--stop: there is no station named \"{name}\"")
+    stations.push(station)
+  }
+
+  stations
+}
+
+fn choose(corridor: Corridor, options: Options, required: [Size]) -> Choice {
+  // A Choice keeps its rules for its own fleet, limit, capacity, required stops and old plan, so
+  // those must be the planner's.
   claim if succeeds {
     result.corridor == corridor
       and result.limit == options.limit
       and result.capacity() == options.capacity
+      and result.required == required
       and result.adopted.plan.fleet == options.fleet
       and last old_plan returned plan
       and result.baseline.plan == plan
@@ -154,7 +174,8 @@ fn choose(corridor: Corridor, options: Options) -> Choice {
   claim if succeeds { last search.improve returned improved and result == improved }
 
   baseline = old_plan(corridor, options.fleet, options.expresses)
-  search.improve(Choice.new(corridor, baseline, options.limit, options.capacity), options.restarts)
+  start = Choice.new(corridor, baseline, options.limit, options.capacity, required)
+  search.improve(start, options.restarts)
 }
 
 fn run(options: Options) {
@@ -164,9 +185,28 @@ fn run(options: Options) {
     last report.render returned text and io.printed() == text.bytes
   }
 
+  // The required stops are the ones that the planner named, and no others.
+  claim before choose(corridor, _, required) {
+    last find_stops(wanted, names) returned found
+      and wanted == options.stops
+      and names == corridor.stations.names
+      and required == found
+  }
+
+  // In a new plan, no bus passes a station that the planner named without stopping.
+  claim before report.render(choice) {
+    choice.adopted == choice.baseline or every name in options.stops {
+      find_station(choice.corridor.stations.names, name) is some(station)
+        and every service in choice.adopted.plan.services {
+          service.buses == 0 or service.stops.get(station) == true
+        }
+    }
+  }
+
   corridor = read_corridor(options)
   check_stop_counts(options.expresses, corridor.size())
-  text = report.render(choose(corridor, options)) catch e {
+  required = find_stops(options.stops, corridor.stations.names)
+  text = report.render(choose(corridor, options, required)) catch e {
     fail Failure { exit_code: 1, message: e.message }
   }
 

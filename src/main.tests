@@ -685,3 +685,32 @@ test "if no plan fits, the least overfull is adopted" with scenarios {
       """,
   )
 }
+
+test "the help shows --stop" with scenarios {
+  with_tool(() => {
+    help = run_command("--help").stdout.lines()
+    expect help.any(line => line.contains("--stop STATION") and line.contains("can be repeated"))
+  })
+}
+
+test "a stop that isn't a station is refused by name" with scenarios {
+  with_tool(() => {
+    for name in ["Alcala", "prado", "Prado,Virrey", ""] {
+      expect run_command("{files} --fleet 9 --express 2:4 --limit 0 --stop Prado --stop={name}")
+        == refusal("--stop: there is no station named \"{name}\"")
+    }
+  })
+}
+
+test "an old plan that skips a required stop stays if stopping costs time" with scenarios {
+  with_tool(() => {
+    outcome = run_command("{files} --fleet 13 --express 2:11 --limit 600 --stop Prado")
+    expect outcome.exit_code == 0
+    expect outcome.stdout.lines()[..4] == [
+      "The old plan stays: no better plan was found that makes the required stops.",
+      "An hour's riders spend 115.6 hours waiting and riding.",
+      "Required stops: Prado (skipped in the old plan).",
+      "",
+    ]
+  })
+}

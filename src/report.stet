@@ -31,6 +31,13 @@ pub fn render(choice: Choice) -> Text {
 
   claim if succeeds and choice.crowding is not none { fit_line returned _ }
 
+  // The line on the required stops speaks of the old plan, even if there's a new one.
+  claim before stops_line(required, old_plan, names) {
+    required == choice.required
+      and old_plan == choice.baseline.plan
+      and names == choice.corridor.stations.names
+  }
+
   // Neither plan goes without its loads.
   claim if succeeds {
     has_loads("Old") and (choice.adopted == choice.baseline or has_loads("New"))
@@ -53,6 +60,10 @@ pub fn render(choice: Choice) -> Text {
   if choice.crowding is some(crowding) {
     sections[0].add(fit_line(crowding.adopted, crowding.capacity))
     sections.push(fullest_buses(tables, names, crowding.capacity))
+  }
+
+  if not choice.required.is_empty() {
+    sections[0].add(stops_line(choice.required, choice.baseline.plan, names))
   }
 
   for (age, figures) in tables { sections.push(loads(age, figures, names, choice.capacity())) }
@@ -92,7 +103,9 @@ fn summary(choice: Choice) -> Text {
   before = choice.baseline.total(choice.corridor.trips)
   after = choice.adopted.total(choice.corridor.trips)
   if choice.adopted == choice.baseline {
-    reason = if choice.capacity() is none {
+    reason = if not choice.required.is_empty() {
+      "no better plan was found that makes the required stops"
+    } else if choice.capacity() is none {
       "no plan was found that saves time within the limit"
     } else {
       "no better plan was found for this limit and capacity"
@@ -114,6 +127,17 @@ fn fit_line(figures: LoadTable, capacity: Capacity) -> Text {
   fullest = figures.fullest()
   verdict = if fullest <= capacity { "fits" } else { "is overfull" }
   "This plan {verdict}: its fullest bus carries {fullest}, and the capacity is {capacity}.\n"
+}
+
+// Lists each station once, in the corridor's order.
+fn stops_line(required: [Size], old_plan: Plan, names: [Text]) -> Text {
+  var listed = List<Text>()
+  for station, name in names {
+    if not required.has(station) { continue }
+    listed.push(if old_plan.skips(station) { "{name} (skipped in the old plan)" } else { name })
+  }
+
+  "Required stops: {listed.join(", ")}.\n"
 }
 
 fn patterns(choice: Choice) -> Text {
