@@ -60,7 +60,11 @@ pub fn improve(take choice: Choice, restarts: Size) -> Choice {
   if (search.choice.capacity() is not none or not search.choice.required.is_empty())
       and every_plan(start.services.size, start.station_count, skippable, start.fleet, few_plans)
         is some(plans) {
-    for services in plans { _ = search.visit(services) }
+    for services in plans {
+      invariant has_same_terms(search.choice, old choice)
+
+      _ = search.visit(services)
+    }
   }
 
   take search.choice
