@@ -18,6 +18,10 @@ for a, b in pairs(trips):
     trips[a][b] = rng.randint(0, 5 * weights[a] * weights[b])
 
 expresses = [(12, 70), (18, 70), (24, 60)]
-for capacity in [None, 160]:
-    _, new_plan = checked_plans(road, trips, 300, expresses, limit=90, restarts=2, capacity=capacity)
+for capacity, required in [(None, []), (160, []), (None, [20])]:
+    _, new_plan = checked_plans(road, trips, 300, expresses, limit=90, restarts=2, capacity=capacity, required=required)
     assert new_plan is not None
+
+# With a second quiet station, the best plan known within the limit is 157 hours slower than the old one.
+_, new_plan = checked_plans(road, trips, 300, expresses, limit=90, restarts=2, required=[5, 20])
+assert new_plan is None

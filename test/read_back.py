@@ -17,9 +17,11 @@ PRINTED = 0.05 + ROUNDING  # and prints them to a tenth of a second.
 WHOLE = 0.5 + 1e-6  # It prints loads as whole riders.
 
 
-def checked_plans(road, trips, fleet, expresses, limit, restarts, capacity=None):
+def checked_plans(road, trips, fleet, expresses, limit, restarts, capacity=None, required=()):
     """Returns the report's old plan, and its new plan or None. Stations are named by their numbers."""
-    report = run(road, trips, fleet, expresses, limit, restarts, capacity)
+    report = run(road, trips, fleet, expresses, limit, restarts, capacity, required)
+    if required:
+        report = check_stops(report, required, len(trips), len(expresses))
     if capacity is not None:
         report = check_crowding(report, capacity)
     summary, patterns, old_loads, *rest = report.split("\n\n")
@@ -45,12 +47,14 @@ def checked_plans(road, trips, fleet, expresses, limit, restarts, capacity=None)
 
     changes = exact_changes(road, old_plan, new_plan)
     assert max(changes.values()) <= limit, "a journey worsens beyond the limit"
-    assert sum(trips[a][b] * change for (a, b), change in changes.items()) < 0, "the new plan saves no time"
+    added = sum(trips[a][b] * change for (a, b), change in changes.items())
+    wins_tie = added == 0 and any(skips(old_plan, station) for station in required)
+    assert added < 0 or wins_tie, "the new plan saves no time"
 
     new = journey_times(road, new_plan)
     before, after = hours(trips, old), hours(trips, new)
-    assert summary.startswith("A new plan is adopted") and after < before
-    check_figures(summary, [before - after, 100 * (before - after) / before, after, before])
+    assert summary.startswith("A new plan is adopted") and (after < before or wins_tie)
+    check_figures(summary, [before - after, 0 if wins_tie else 100 * (before - after) / before, after, before])
     check_journeys(losses, "lose", 1, trips, old, new)
     check_journeys(gains, "gain", -1, trips, old, new)
     return old_plan, new_plan
@@ -62,7 +66,7 @@ def exact_changes(road, old_plan, new_plan):
     return {(a, b): best_choice(road, new_plan, a, b)[0] - best_choice(road, old_plan, a, b)[0] for a, b in journeys}
 
 
-def run(road, trips, fleet, expresses, limit, restarts, capacity):
+def run(road, trips, fleet, expresses, limit, restarts, capacity, required):
     with open("stations.csv", "w") as file:
         file.write("station,seconds\n" + "".join(f"{s},{seconds}\n" for s, seconds in enumerate([0, *road.running])))
     with open("trips.csv", "w") as file:
@@ -74,6 +78,7 @@ def run(road, trips, fleet, expresses, limit, restarts, capacity):
     command = [os.environ["PROGRAM"], "stations.csv", "trips.csv"]
     command += [f"--{name}={value}" for name, value in options.items()]
     command += [f"--express={stops}:{buses}" for stops, buses in expresses]
+    command += [f"--stop={station}" for station in required]
     print(*command[1:])
     return subprocess.run(command, check=True, stdout=subprocess.PIPE, text=True).stdout
 
@@ -105,6 +110,24 @@ def check_loads(section, age, road, trips, plan):
             expected = outbound[a] if a < b else inbound[b]
             assert abs(int(riders) - expected) <= WHOLE
             assert abs(int(per_bus) - expected / frequencies[number]) <= WHOLE
+
+
+def check_stops(report, required, station_count, express_count):
+    """Checks the required stops against the printed patterns, and returns the report without their line."""
+    summary, patterns, *rest = report.split("\n\n")
+    old_plan, new_plan = read_plans(patterns, station_count, express_count)
+    *opening, last = summary.splitlines()
+    listed = [f"{s} (skipped in the old plan)" if skips(old_plan, s) else str(s) for s in sorted(set(required))]
+    assert last == f"Required stops: {', '.join(listed)}."
+    if new_plan is None:
+        assert opening[0] == "The old plan stays: no better plan was found that makes the required stops."
+    else:
+        assert not any(skips(new_plan, station) for station in required), "a bus passes a required stop"
+    return "\n\n".join(["\n".join(opening), patterns, *rest])
+
+
+def skips(plan, station):
+    return any(service.buses and not service.stops[station] for service in plan)
 
 
 def check_crowding(report, capacity):

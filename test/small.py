@@ -5,11 +5,11 @@ import random
 import sys
 
 sys.dont_write_bytecode = True
-from read_back import checked_plans, pairs
+from read_back import checked_plans, pairs, skips
 from express_plan import Road  # read_back has put legacy/ on the path.
 
-rng = random.Random(1)
-plans, crowded_plans = [], []
+rng, stops_rng = random.Random(1), random.Random(2)
+plans, crowded_plans, stop_outcomes = [], [], set()
 for capacity in [1, 10, 25, 50, 100] * 12:
     count = rng.randint(2, 7)
     road = Road([rng.randint(1, 150) for _ in range(count - 1)], rng.randint(0, 120), rng.randint(0, 200))
@@ -23,6 +23,10 @@ for capacity in [1, 10, 25, 50, 100] * 12:
     plans.append(checked_plans(road, trips, fleet, expresses, limit, restarts=3))
     crowded_plans.append(checked_plans(road, trips, fleet, expresses, limit, restarts=3, capacity=capacity))
 
+    required = stops_rng.choices(range(count), k=stops_rng.randint(1, 3))
+    old, new = checked_plans(road, trips, fleet, expresses, limit, 3, stops_rng.choice([None, capacity]), required)
+    stop_outcomes.add((any(skips(old, station) for station in required), new is None))
+
 
 def has_gap(plan):
     """Says whether an express with no buses comes before one that runs."""
@@ -34,8 +38,13 @@ assert any(new is None for _, new in plans)
 assert any(has_gap(old) for old, _ in plans)
 assert any(new and has_gap(new) for _, new in plans)
 assert any(new is None for _, new in crowded_plans) and crowded_plans != plans
+assert len(stop_outcomes) == 4
 
 # Here three expresses can carry every trip between them, and the local loses all of its buses.
 trips = [[0, 900, 300, 0, 0], [0, 0, 100, 900, 100], [0] * 5, [0, 0, 0, 0, 300], [0] * 5]
 _, new_plan = checked_plans(Road([100] * 4, 60, 100), trips, 30, [(4, 0)] * 3, limit=100_000, restarts=20)
 assert new_plan[0].buses == 0
+
+# With no riders every plan ties, so the required stop decides.
+_, new_plan = checked_plans(Road([100] * 3, 60, 100), [[0] * 4] * 4, 9, [(2, 4)], 600, restarts=3, required=[1])
+assert new_plan is not None
