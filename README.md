@@ -22,6 +22,7 @@ Then come both plans' stopping patterns and buses, their loads on each segment i
 | `--express STOPS:BUSES` | One express of the old plan: its number of stops, with both terminals, and its buses. The local has the other buses. Add one with 0 buses, as in `--express 2:0`, to let the search open another express. |
 | `--limit SECONDS` | The most that any journey may get longer. |
 | `--capacity RIDERS` | The most that one bus holds, from 1 up. With it, the search looks for a plan that fits, as described below. |
+| `--stop STATION` | A station where every express of a new plan has to stop, as described below. It can be repeated. |
 | `--dwell SECONDS` | What a stop on the way adds to a ride. The default is 45. |
 | `--layover SECONDS` | How long a bus stands at each terminal. The default is 180. |
 | `--restarts N` | How many times the search shakes its best plan and tries again. The default is 100. |
@@ -41,6 +42,17 @@ If no plan that fits is found, the third line says that the plan is overfull, an
 
 A capacity makes the search up to about a third slower. If the corridor has no more than 50,000 plans, it also tries them all, which adds up to about 20 seconds, however few the restarts. On a larger one it may miss a plan that fits.
 
+## Required stops
+With `--stop`, each express that has buses in a new plan stops at every station named, even if skipping one would be faster or fit better. An express that then stops everywhere is merged into the local. Names are matched as in the trips file, and one that isn't a station is bad input. With `--stop Virrey --stop "Calle 100"`, the example's report begins:
+
+    A new plan is adopted. It saves an hour's riders 18.4 hours (1.2%).
+    They spend 1549.5 hours waiting and riding, against 1568.0 before.
+    Required stops: Calle 100, Virrey (skipped in the old plan).
+
+The old plan is worked out as without `--stop`. If it skips a named station, a new plan needn't save time. But it still has to keep the limit, and may be neither slower in total nor more overfull than the old one. **If no such plan is found, the old plan stays, and still skips the stations that are marked.** The exit code is 0 then too. That happens on the example with `--stop Prado`.
+
+As with a capacity, every plan that makes the stops is tried if there are no more than 50,000. On 40 stations, with most of them named, that takes about 45 seconds. If there are more, the search may miss one.
+
 ## The estimator
 A service's frequency is its buses divided by its round trip, so skipping stops also brings its buses round more often. Riders take the first bus among the services worth taking, and wait half the gap between those buses. Nobody changes buses or waits for a bus with room. **Without `--capacity`, crowding isn't counted at all, so read the "per bus" columns before using a plan.**
 
@@ -51,14 +63,16 @@ These hold for the adopted plan, whatever the search tries and whatever Python a
 - The buses add up exactly to `--fleet`.
 - The local stops everywhere, and every service stops at both terminals. A new plan may leave the local no buses, but only if the expresses carry every trip.
 - There are no more expresses than were given. In the old plan, each has the buses and the number of stops that were given.
+- In a new plan, no bus passes a station named by `--stop` without stopping.
 - No journey is longer than under the old plan by more than `--limit`.
-- A new plan has less total passenger time than the old one, however well it fits.
+- A new plan never has more total passenger time than the old one, however well it fits. It has less, unless the old one skips a required stop.
 - With `--capacity`, the plan is never more overfull than the old one. If no per bus figure of the old plan is above the capacity, none of the adopted plan's is. That goes for every service that has buses. Working out those figures from the old module's loads is only tested.
-- A plan that's considered, keeps these rules by both measures and beats the best so far is always adopted, and no other is. It beats it by less total time, or with a capacity, by less overfill and then by less total time.
+- A plan that's considered, keeps these rules by both measures and beats the best so far is always adopted, and no other is. It beats it by less total time, or with a capacity, by less overfill and then by less total time. A tie is enough against an old plan that skips a required stop.
 
 These hold for the run as a whole.
 
 - The stations and the trips are parsed from what was read for each one's file, and the trips are matched to those stations.
+- The required stops are the stations that `--stop` names, and no others. No plan is chosen if a name isn't a station's.
 - The old rule is asked about the trips that were read, and the command line's fleet and expresses.
 - A plan's times and changes are the ones that the old module gave for that plan's services. Every plan is timed with the running times that were read, `--dwell` and `--layover`.
 - A plan's loads are the ones that the old module gave for that plan's services, on that same corridor, with the trips that were read. A table of loads is made for the old plan and for the adopted one. Without a capacity, loads are worked out for no other.
@@ -80,7 +94,8 @@ The run ends with no report if one of these fails. It's proved that no old plan 
 ## What's only tested
 - The Python. Times, each service's share of the riders and its buses an hour are compared with a slow model in exact fractions, ties included. The old rule's ranking is tried on random trips, and the conversion to milliseconds on examples. On 80 close calls, and in the scripts below, that model also confirms that the printed plan keeps the limit and saves time.
 - Reading the command line and the files, with each separator, and with quotes, spaces and extra columns.
-- The report's text: its patterns, loads, riders per bus, stars, fullest buses, journeys and totals, and that the line on whether the plan fits is in it. Scripts read the whole report back and check it against the old module, on 61 short corridors and one of 40 stations. All but one of them are also run with a capacity.
+- The report's text: its patterns, loads, riders per bus, stars, fullest buses, required stops, journeys and totals, and that the line on whether the plan fits is in it. Scripts read the whole report back and check it against the old module, on 62 short corridors and one of 40 stations. All but two of them are run with a capacity, with required stops and with neither.
 - That a new plan merges services with the same stops, and that the same input gives the same plan.
 - How good the search is. It finds the best of all plans on the tests' corridors of seven stations with one express, of six with two, and of five with three. On those of eleven, no change of one stop or one bus improves its plan. It may miss the best on others.
 - How good it is with a capacity. It finds the best of all plans on the tests' corridors of four stations, and on those of eleven, no change of one stop or one bus improves its plan. On the example, `--capacity 48` finds a plan that fits within half a minute.
+- How good it is with required stops. It finds the best of all plans on the tests' corridors of six stations, with a capacity and without, and on those of eleven, no change of one stop or one bus improves its plan.
