@@ -57,17 +57,19 @@ As with a capacity, every plan that makes the stops is tried if there are no mor
 A service's frequency is its buses divided by its round trip, so skipping stops also brings its buses round more often. Riders take the first bus among the services worth taking, and wait half the gap between those buses. Nobody changes buses or waits for a bus with room. **Without `--capacity`, crowding isn't counted at all, so read the "per bus" columns before using a plan.**
 
 ## What's proved
-These hold for the adopted plan, whatever the search tries and whatever Python answers. Each proposed plan is checked as the program runs, and the proofs show that the checks are right and can't be skipped. Times are the estimator's, to the millisecond. The limit and the total also hold by a second measure, for close calls: the change that Python gives for each journey. That this is the exact change, rounded up, is only tested.
+These hold for the adopted plan, which is the old one if that stays. They hold whatever the search tries and whatever Python answers: each proposed plan is checked as the program runs, and the proofs show that the checks are right and can't be skipped.
 
 - Every trip is possible on one service that has a bus.
 - The buses add up exactly to `--fleet`.
 - The local stops everywhere, and every service stops at both terminals. A new plan may leave the local no buses, but only if the expresses carry every trip.
 - There are no more expresses than were given. In the old plan, each has the buses and the number of stops that were given.
-- In a new plan, no bus passes a station named by `--stop` without stopping.
+- In a new plan, no bus passes a station named by `--stop` without stopping. If the old plan stays, its buses still may.
 - No journey is longer than under the old plan by more than `--limit`.
 - A new plan never has more total passenger time than the old one, however well it fits. It has less, unless the old one skips a required stop.
-- With `--capacity`, the plan is never more overfull than the old one. If no per bus figure of the old plan is above the capacity, none of the adopted plan's is. That goes for every service that has buses. Working out those figures from the old module's loads is only tested.
-- A plan that's considered, keeps these rules by both measures and beats the best so far is always adopted, and no other is. It beats it by less total time, or with a capacity, by less overfill and then by less total time. A tie is enough against an old plan that skips a required stop.
+- With `--capacity`, the plan is never more overfull than the old one, counting every service that has buses. So if the old plan fits, the adopted one does.
+- A plan that's checked replaces the best so far just when it keeps these rules and is better. Better means less total time, or with a capacity, less overfill and then less total time. A tie is enough against an old plan that skips a required stop.
+
+The two rules on time are checked twice: by the estimator's times, rounded to the millisecond, and by each journey's exact change, rounded up.
 
 These hold for the run as a whole.
 
@@ -77,11 +79,16 @@ These hold for the run as a whole.
 - A plan's times and changes are the ones that the old module gave for that plan's services. Every plan is timed with the running times that were read, `--dwell` and `--layover`.
 - A plan's loads are the ones that the old module gave for that plan's services, on that same corridor, with the trips that were read. A table of loads is made for the old plan and for the adopted one. Without a capacity, loads are worked out for no other.
 - With a capacity, those tables are made from the very figures that the plan was chosen by. The line on whether it fits is made from the adopted plan's, and says that it fits just when none of them is above `--capacity`.
-- The search restarts exactly `--restarts` times.
+- The search shakes a plan exactly `--restarts` times.
 - The report is made from the plan that the search returned, and a run that succeeds prints all of it.
 - With a new plan, each journey whose time changed is passed once to the table of losses or of gains, whichever fits, with its riders and both times. No other journey is.
 
-The proofs stop at the Python, at the text of the two files, and at the text of the report. They don't say that a run succeeds, or that the search finds anything.
+The proofs leave these to the tests.
+
+- That Python's times, exact changes and loads are right.
+- Turning those loads into whole riders per bus, which every rule on `--capacity` goes by. A load of exactly 52.5 may come out as 52 or as 53, and that can decide whether a plan fits.
+- Reading the text of the two files, and writing the text of the report, including that each line and table gets into it.
+- That a run succeeds, and which plans the search tries. So "The old plan stays" doesn't prove that there's no better one.
 
 ## What's checked on every run
 The run ends with no report if one of these fails. It's proved that no old plan or loads get past them.
