@@ -1,7 +1,7 @@
 # Notes
 
 ## Open questions
-- **May `--stop` force a plan that's slower or more overfull than the old one?** Its ticket says that a plan that makes the stops beats one that doesn't, "even one that's faster or fits better". Against the old plan, that clashes with rules 3, 4 and 7, which the ticket doesn't withdraw, so we kept them. If every plan that makes the stops breaks one of them, the old plan stays, and the report marks the stations that it skips. The planner then still has no plan that serves them.
+None.
 
 ## Rules that always hold
 1. I can still get from any station to any other on one bus.
@@ -18,6 +18,7 @@
 - Crowding counts only with `--capacity`, a whole number from 1 up. It's judged by the per bus figures in whole riders, as the load tables print them. A plan's overfill is how far its highest figure is above the capacity, or 0 if it fits.
 - Among the old plan and the new ones that make the required stops and save time within the limit, the least overfill wins, and then the least total time.
 - If the old plan skips a required stop, a new one needn't save time. It's enough that it keeps the limit, and is neither slower in total nor more overfull. An express with no buses skips nothing.
+- `--stop` never forces a plan that breaks the limit, is slower in total or is more overfull than the old one. If no other plan that makes the stops is found, the old plan stays, the report marks the stations that it skips, and the exit code is 0.
 - The limit protects a journey that nobody was counted making, and such a journey stays possible.
 - The limit is in seconds, added to a journey's waiting and riding together.
 - No trip needs a change of bus: one service stops at both of its ends.
