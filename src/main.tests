@@ -1262,3 +1262,58 @@ test "with a capacity too, the first line speaks of the required stops" with sce
       """,
   )
 }
+
+test "ditto marks are refused, and don't hide the rows between them" with scenarios {
+  (file, text, line) = each(
+    ("trips.csv", "from,to,trips,note\nA,B,10,counted\nA,C,10,\"\nB,C,5000,\"\n", 3),
+    (
+      "stations.csv",
+      "station,seconds,note\nA,,portal\nB,60,timed\nC,60,\"\nD,60,\"\nE,60,guessed\n",
+      4,
+    ),
+  )
+
+  with_tool(() => {
+    write_file("stations.csv", "station,seconds\nA,\nB,60\nC,60\n")
+    write_file("trips.csv", "from,to,trips\nA,B,10\nA,E,100\n")
+    write_file(file, text)
+    expect run_command("stations.csv trips.csv --fleet 4 --express 2:0 --limit 60 --capacity 80")
+      == refusal("{file}: line {line}: a quoted cell has to end on the line where it starts")
+  })
+}
+
+test "quotes that close on their own line hide no row" with scenarios {
+  sample = Sample {
+    stations: "station,seconds\nA,\nB,60\nC,60\n",
+    trips: "from,to,trips,note\r\nA,B,10,\"counted, twice\"\r\n\"A\",C,10,\"\"\"\"\r\nB,C,5000,\"\"\"\"\r\n",
+  }
+
+  expect_report(
+    sample,
+    "--fleet 4 --express 2:0 --limit 60 --capacity 80",
+    """
+      The old plan stays: no better plan was found for this limit and capacity.
+      An hour's riders spend 204.2 hours waiting and riding.
+      This plan is overfull: its fullest bus carries 240, and the capacity is 80.
+
+      Stopping patterns
+             Old local  Old express 1
+      Buses          4              0
+      A           stop              -
+      B           stop              -
+      C           stop              -
+
+      Fullest buses
+      Service    Segment  Per bus  Buses  Needed
+      Old local  B > C       *240      4      12
+
+      Old plan's segment loads, in riders an hour
+      Segment  local  per bus
+      A > B       20        1
+      B > C     5010     *240
+      C > B        0        0
+      B > A        0        0
+
+      """,
+  )
+}
