@@ -111,6 +111,53 @@ test "a corridor that's written in any style reads back the same" (
     == List.filled_by(size, from => List.filled_by(size, to => rows.get((from, to)) else 0))
 }
 
+// What someone might type in a notes column, and whether it leaves a quoted cell open.
+table Note     | typed: Str   | is_open: Bool {
+  plain        | "seen"       | false
+  quoted       | `"a,b;c|d"`  | false
+  quoted_ditto | `""""`       | false
+  ditto        | `"`          | true
+  three_quotes | `"""`        | true
+  unfinished   | `"see below` | true
+}
+
+table Ending | typed: Str {
+  lf         | "\n"
+  cr_lf      | "\r\n"
+  blank_line | "\n\n"
+}
+
+// These are for the headings, and then for each row.
+type Notes = List<Note> where 3 <= it.size <= 6
+
+test "every line is read as a row, or the file is refused where a quoted cell is left open" (
+  notes: Notes,
+  style: Style,
+  ending: Ending,
+  column: u8,
+) {
+  // One text serves as both files.
+  var text = "", first_open: Size? = none
+  for at, note in notes {
+    var cells: List<Text> = ["station", "seconds", "from", "to", "trips"]
+    if at > 0 { cells = ["S{at}", "{at - 1}", "S1", "S{at}", "{at - 1}"] }
+    cells.insert(column % 6, "@")
+    if note.is_open and first_open is none { first_open = text.count("\n") + 1 }
+    line = style.line(cells).replace(`"@"`, "@").replace("@", note.typed)
+    text.add(line.replace("\n", ending.typed))
+  }
+
+  written = List.filled_by(notes.size - 1, at => "S{at + 1}")
+  if first_open is some(line) {
+    expected = "line {line}: a quoted cell has to end on the line where it starts"
+    expect ("{parse_stations(text)}" catch e { "{e}" }) == expected
+    expect ("{parse_trips(text, written)}" catch e { "{e}" }) == expected
+  } else {
+    expect parse_stations(text).names == written
+    expect parse_trips(text, written)[0] == List.filled_by(written.size, at => u32(at))
+  }
+}
+
 test "a running time that isn't a plain whole number is refused" {
   seconds = each("-1", "2.5", "1.000", "1:30", "4294967296")
   expect stations("A,\nB,{seconds}\n") fails csv.RecordError { line: 3, .. }
