@@ -13,6 +13,7 @@ None.
 7. With a capacity, the adopted plan is never more overfull than the old one.
 8. The report says that a plan fits just when no per bus figure in its load table is above the capacity.
 9. In a new plan, no bus passes a station that I named without stopping.
+10. Every row of my files is read, or the file is refused.
 
 ## Other rules
 - Crowding counts only with `--capacity`, a whole number from 1 up. It's judged by the per bus figures in whole riders, as the load tables print them. A plan's overfill is how far its highest figure is above the capacity, or 0 if it fits.
@@ -34,5 +35,6 @@ None.
 - A journey may worsen by exactly the limit, and by no fraction more.
 - Journeys are listed for each direction, largest change first, even those with no riders. A change of under 0.05 s prints as +0.0 or -0.0, and one of under a millisecond may not be listed.
 - Files are UTF-8, and may use commas, semicolons, tabs or bars. Spaces around a cell and extra columns are ignored, but no two columns may have the same name. Around a station's name, that goes for no-break and other Unicode spaces too. Otherwise the name has to match exactly.
+- A carriage return inside a quoted cell counts as the end of its line, so the file is refused.
 - Counts, buses and seconds are whole numbers up to 4,294,967,295. Running times are at least 1 s.
 - A station or a pair that's listed twice, trips from a station to itself, and a trips file with no rows are refused.

@@ -27,6 +27,8 @@ Then come both plans' stopping patterns and buses, their loads on each segment i
 | `--layover SECONDS` | How long a bus stands at each terminal. The default is 180. |
 | `--restarts N` | How many times the search shakes its best plan and tries again. The default is 100. |
 
+In both files, a row is one line. A quoted cell that runs past its line's end is bad input, in any column or heading. That goes for a ditto mark (`"`) too, unless it's quoted as a spreadsheet would save it (`""""`).
+
 The example takes about 5 seconds, 23 stations with two expresses about 20, and 40 stations with three about 3 minutes. Fewer restarts are quicker. The exit code is 0 with a report, 2 for bad input, 1 if the Python's answer fails a check, 3 if the output couldn't be written, 141 if its reader stopped early, as `head` does, and 101 if the Python crashes or gives a number that's out of range.
 
 ## Fitting on the buses

@@ -28,6 +28,7 @@ pub fn is_square<T>(rows: [List<T>], size: Int) -> Bool {
 }
 
 pub type Mistake =
+  | open_quote
   | too_few_stations
   | blank_name
   | repeated_station(Text)
@@ -43,6 +44,7 @@ pub data BadRow { line: Size, mistake: Mistake }
 pub BadRow is Shown {
   fn text(self) -> Text {
     message: Text = match @mistake {
+      :open_quote => "a quoted cell has to end on the line where it starts"
       :too_few_stations => "a corridor needs at least two stations"
       :blank_name => "the station has no name"
       :repeated_station(name) => "{name} is listed twice"
@@ -66,12 +68,28 @@ TripRow is csv.Csv
 
 // Calls `handle` with each row and its line number.
 fn each_row<Row: csv.Csv + Owned>(text: Str, handle: fn(Row, Size) fails BadRow) {
+  if text.lines().find_where(line => leaves_quote_open(line)) is some(index) {
+    fail BadRow { line: index + 1, mistake: :open_quote }
+  }
+
   separator = separator_of(text, csv.column_names<Row>())
   strict = without_spaces_around_quotes(text, separator)
   var reader = csv.named_reader(strict, separator)
   while reader.next() {
     handle(reader.decode<Row>(csv.RecordOptions { trim_cells: true }), reader.line)
   }
+}
+
+// CSV lets a quoted cell run over several lines, so two ditto marks would swallow the rows between
+// them. A CR by itself ends a line in some editors, so it counts as one's end here.
+fn leaves_quote_open(line: Str) -> Bool {
+  // An open quote in a heading can hide the file's separator, so each one is tried. That refuses no
+  // good line, since its quotes come in pairs.
+  separators.any(separator => {
+    strict = without_spaces_around_quotes(line.cut('\r').0, separator)
+    _ = csv.rows(strict, separator) catch e { return e.kind is :unclosed_quote }
+    false
+  })
 }
 
 const separators: List<csv.Separator> = [',', ';', '\t', '|']

@@ -137,24 +137,37 @@ test "every line is read as a row, or the file is refused where a quoted cell is
   column: u8,
 ) {
   // One text serves as both files.
-  var text = "", first_open: Size? = none
+  var text = "", first_open: Size? = none, has_later_quote = false
   for at, note in notes {
     var cells: List<Text> = ["station", "seconds", "from", "to", "trips"]
     if at > 0 { cells = ["S{at}", "{at - 1}", "S1", "S{at}", "{at - 1}"] }
     cells.insert(column % 6, "@")
     if note.is_open and first_open is none { first_open = text.count("\n") + 1 }
-    line = style.line(cells).replace(`"@"`, "@").replace("@", note.typed)
-    text.add(line.replace("\n", ending.typed))
+    line = style.line(cells).replace(`"@"`, "@")
+    has_later_quote = line.cut('@').1 is some(rest) and rest.has('"')
+    text.add(line.replace("@", note.typed).replace("\n", ending.typed))
   }
 
   written = List.filled_by(notes.size - 1, at => "S{at + 1}")
-  if first_open is some(line) {
+  if has_later_quote and first_open is some(stray) {
+    // A later cell's quote closes this one, on the same line but in the wrong place.
+    expect parse_stations(text) fails csv.ParseError { line: stray, .. }
+    expect parse_trips(text, written) fails csv.ParseError { line: stray, .. }
+  } else if first_open is some(line) {
     expected = "line {line}: a quoted cell has to end on the line where it starts"
     expect ("{parse_stations(text)}" catch e { "{e}" }) == expected
     expect ("{parse_trips(text, written)}" catch e { "{e}" }) == expected
   } else {
     expect parse_stations(text).names == written
     expect parse_trips(text, written)[0] == List.filled_by(written.size, at => u32(at))
+  }
+}
+
+test "a quoted cell can't run past a lone CR, or to the end of the file" {
+  note = each("\"\rVirrey,Alcalá,5,\"\n", "\"", " \"soon")
+  expect parse_trips("from,to,trips,note\nHéroes,Virrey,4,{note}", names) fails BadRow {
+    line: 2,
+    mistake: :open_quote,
   }
 }
 
