@@ -9,12 +9,11 @@ import sys
 from fractions import Fraction
 
 sys.path.insert(0, os.path.join(os.path.dirname(os.path.abspath(__file__)), "..", "legacy"))
-from express_plan import Service, buses_an_hour, busiest_stations_plan, journey_times, segment_loads
-from test_express_plan import best_choice
+from express_plan import Service, busiest_stations_plan, journey_times
+from test_express_plan import best_choice, frequency, riders_on_board
 
 ROUNDING = 0.001  # The program keeps times to the millisecond,
 PRINTED = 0.05 + ROUNDING  # and prints them to a tenth of a second.
-WHOLE = 0.5 + 1e-6  # It prints loads as whole riders.
 
 
 def checked_plans(road, trips, fleet, expresses, limit, restarts, capacity=None, required=()):
@@ -102,14 +101,17 @@ def check_loads(section, age, road, trips, plan):
     round_trip = [*range(len(trips)), *reversed(range(len(trips) - 1))]
     assert [(int(a), int(b)) for a, _, b, *_ in rows(section)] == list(itertools.pairwise(round_trip))
 
-    loads, frequencies = segment_loads(road, trips, plan), buses_an_hour(road, plan)
+    on_board = riders_on_board(road, trips, plan)
     for a, _, b, *cells in rows(section):
-        a, b = int(a), int(b)
         for number, riders, per_bus in zip(running, cells[::2], cells[1::2], strict=True):
-            outbound, inbound = loads[number]
-            expected = outbound[a] if a < b else inbound[b]
-            assert abs(int(riders) - expected) <= WHOLE
-            assert abs(int(per_bus) - expected / frequencies[number]) <= WHOLE
+            exact = on_board[number, int(a), int(b)]
+            assert int(riders) == nearest(exact), f"{exact} an hour prints as {riders}"
+            exact /= 3600 * frequency(road, plan[number])
+            assert int(per_bus) == nearest(exact), f"{exact} a bus prints as {per_bus}"
+
+
+def nearest(riders):
+    return math.floor(riders + Fraction(1, 2))
 
 
 def check_stops(report, required, station_count, express_count):
