@@ -1,11 +1,13 @@
 """The planners' old module: a time estimator, and the busiest-stations rule.
 
-Stations are numbered along the corridor from 0. Times are in seconds, and trips[a][b] is the
+Stations are numbered along the corridor from 0. Times are in whole seconds, and trips[a][b] is the
 number of riders an hour from station a to station b. Every service runs from one terminal to the
 other and back, with the same stops both ways.
 """
 
+import math
 from collections import namedtuple
+from itertools import accumulate, combinations
 
 # running[s] is the time from station s to s + 1 for a bus that doesn't stop. dwell is what a stop
 # on the way adds, and layover is the time that a bus stands at each terminal.
@@ -14,12 +16,8 @@ Road = namedtuple("Road", "running dwell layover")
 # stops[s] says whether the service stops at station s.
 Service = namedtuple("Service", "stops buses")
 
-# A service's buses a second, and when one reaches and leaves each station after setting out.
+# A service's buses in a period, and when one reaches and leaves each station after setting out.
 Timetable = namedtuple("Timetable", "number stops frequency arrives leaves")
-
-# A ride within this fraction of a journey's time ties with it. That's more than floats can be off
-# by here, and far too little to show in a time.
-_TIE = 1e-14
 
 
 class NoService(Exception):
@@ -49,42 +47,58 @@ def journey_times(road, plan):
 
     They're floats, unless the road's layover is a Fraction. Then they're exact, and slower.
     """
-    timetables = _timetables(road, plan)
+    period, timetables = _timetables(road, plan)
     count = len(road.running) + 1
     times = [[0.0] * count for _ in range(count)]
     for a in range(count):
         for b in range(a + 1, count):
-            times[a][b] = times[b][a] = _choose(timetables, a, b)[0]
+            times[a][b] = times[b][a] = _choose(period, timetables, a, b)[0]
     return times
 
 
 def segment_loads(road, trips, plan):
     """Returns each service's (outbound, inbound) riders an hour from each station s to s + 1."""
-    timetables = _timetables(road, plan)
+    parts, loads = exact_segment_loads(road, trips, plan)
+    return [tuple([load / parts for load in way] for way in ways) for ways in loads]
+
+
+def exact_segment_loads(road, trips, plan):
+    """Returns how many parts a rider is cut into, and segment_loads as whole numbers of those parts."""
+    period, timetables = _timetables(road, plan)
     count = len(road.running) + 1
-    loads = [([0.0] * (count - 1), [0.0] * (count - 1)) for _ in plan]
-    for a in range(count):
-        for b in range(a + 1, count):
-            _, boarded = _choose(timetables, a, b)
-            frequency = sum(timetable.frequency for timetable in boarded)
-            for timetable in boarded:
-                share = timetable.frequency / frequency
-                outbound, inbound = loads[timetable.number]
-                for segment in range(a, b):
-                    outbound[segment] += trips[a][b] * share
-                    inbound[segment] += trips[b][a] * share
-    return loads
+    journeys = [(a, b, *_choose(period, timetables, a, b)) for a, b in combinations(range(count), 2)]
+    parts = math.lcm(*{frequency for _, _, _, _, frequency in journeys})
+
+    # How each load differs from the one on the segment before.
+    changes = [([0] * count, [0] * count) for _ in plan]
+    for a, b, _, boarded, frequency in journeys:
+        for timetable in boarded:
+            share = parts // frequency * timetable.frequency
+            going, returning = trips[a][b] * share, trips[b][a] * share
+            outbound, inbound = changes[timetable.number]
+            outbound[a] += going
+            outbound[b] -= going
+            inbound[a] += returning
+            inbound[b] -= returning
+    return parts, [(list(accumulate(outbound[:-1])), list(accumulate(inbound[:-1]))) for outbound, inbound in changes]
 
 
 def buses_an_hour(road, plan):
-    """Returns how many of each service's buses pass a station in an hour, each way."""
-    frequencies = {timetable.number: timetable.frequency for timetable in _timetables(road, plan)}
-    return [3600 * frequencies.get(number, 0.0) for number in range(len(plan))]
+    """Returns how many of each service's buses pass a station in an hour, each way.
+
+    Like the times, they're exact if the road's layover is a Fraction.
+    """
+    period, timetables = _timetables(road, plan)
+    frequencies = {timetable.number: timetable.frequency for timetable in timetables}
+    return [3600 * frequencies.get(number, 0) / period for number in range(len(plan))]
 
 
 def _timetables(road, plan):
-    """Returns a Timetable for each service that has buses."""
-    timetables = []
+    """Returns a period in seconds, and a Timetable for each service that has buses.
+
+    Every round trip divides the period, so frequencies are whole numbers, and ties are exact.
+    """
+    running, period = [], 1
     for number, (stops, buses) in enumerate(plan):
         if buses == 0:
             continue
@@ -93,12 +107,16 @@ def _timetables(road, plan):
             arrives.append(leaves[-1] + seconds)
             leaves.append(arrives[-1] + (road.dwell if stops_here else 0))
         round_trip = 2 * (arrives[-1] + road.layover)
-        timetables.append(Timetable(number, stops, buses / round_trip, arrives, leaves))
-    return timetables
+        running.append((number, stops, buses, round_trip, arrives, leaves))
+        period *= round_trip
+    return period, [
+        Timetable(number, stops, period // round_trip * buses, arrives, leaves)
+        for number, stops, buses, round_trip, arrives, leaves in running
+    ]
 
 
-def _choose(timetables, a, b):
-    """Returns the time between stations a < b, and the services that their riders board.
+def _choose(period, timetables, a, b):
+    """Returns the time between stations a < b, the services that their riders board, and those services' frequency.
 
     Riders take the first bus to come from among the services worth taking, and wait half of the
     gap between those buses. A slower service is worth taking if its ride is shorter than the wait
@@ -109,12 +127,12 @@ def _choose(timetables, a, b):
         raise NoService(a, b)
     rides.sort()
 
-    time, boarded, frequency, weighted_rides = None, [], 0, 0
+    # So far, the wait and the ride take weighted_time / (2 * frequency).
+    boarded, frequency, weighted_time = [], 0, period
     for ride, timetable in rides:
-        if boarded and ride >= time * (1 - _TIE):
+        if 2 * ride * frequency >= weighted_time:
             break
         boarded.append(timetable)
         frequency += timetable.frequency
-        weighted_rides += timetable.frequency * ride
-        time = (1 + 2 * weighted_rides) / (2 * frequency)
-    return time, boarded
+        weighted_time += 2 * ride * timetable.frequency
+    return weighted_time / (2 * frequency), boarded, frequency

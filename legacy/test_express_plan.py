@@ -4,7 +4,8 @@ import unittest
 from collections import Counter
 from fractions import Fraction
 
-from express_plan import NoService, Road, Service, buses_an_hour, busiest_stations_plan, journey_times, segment_loads
+from express_plan import NoService, Road, Service, buses_an_hour, busiest_stations_plan, exact_segment_loads
+from express_plan import journey_times, segment_loads
 
 # A local's round trip takes 2 * (300 + 2 * 50 + 100) = 1000 s, and a nonstop bus's takes 800 s.
 ROAD = Road(running=[100, 100, 100], dwell=50, layover=100)
@@ -151,11 +152,11 @@ class Estimator(unittest.TestCase):
 
 class Loads(unittest.TestCase):
     def assert_loads_match_the_model(self, road, trips, plan):
-        loads, expected = segment_loads(road, trips, plan), riders_on_board(road, trips, plan)
+        (parts, loads), expected = exact_segment_loads(road, trips, plan), riders_on_board(road, trips, plan)
         for number, segment in itertools.product(range(len(plan)), range(len(road.running))):
             outbound, inbound = loads[number]
-            self.assertAlmostEqual(outbound[segment], float(expected[number, segment, segment + 1]))
-            self.assertAlmostEqual(inbound[segment], float(expected[number, segment + 1, segment]))
+            self.assertEqual(Fraction(outbound[segment], parts), expected[number, segment, segment + 1])
+            self.assertEqual(Fraction(inbound[segment], parts), expected[number, segment + 1, segment])
 
     def test_riders_divide_as_the_buses_come_in_both_directions(self):
         trips = no_trips(4)
@@ -193,3 +194,5 @@ class Loads(unittest.TestCase):
             road, _, plan = idle_case(rng)
             for buses, service in zip(buses_an_hour(road, plan), plan, strict=True):
                 self.assertAlmostEqual(buses, float(3600 * frequency(road, service)))
+            exact = buses_an_hour(road._replace(layover=Fraction(road.layover)), plan)
+            self.assertEqual(exact, [3600 * frequency(road, service) for service in plan])
