@@ -14,6 +14,7 @@ None.
 8. The report says that a plan fits just when no per bus figure in its load table is above the capacity.
 9. In a new plan, no bus passes a station that I named without stopping.
 10. Every row of my files is read, or the file is refused.
+11. Each load that's printed or judged is the exact load, rounded to the nearest rider, with halves up.
 
 ## Other rules
 - Crowding counts only with `--capacity`, a whole number from 1 up. It's judged by the per bus figures in whole riders, as the load tables print them. A plan's overfill is how far its highest figure is above the capacity, or 0 if it fits.

@@ -32,7 +32,7 @@ In both files, a row is one line. A quoted cell that runs past its line's end is
 The example takes about 5 seconds, 23 stations with two expresses about 20, and 40 stations with three about 3 minutes. Fewer restarts are quicker. The exit code is 0 with a report, 2 for bad input, 1 if the Python's answer fails a check, 3 if the output couldn't be written, 141 if its reader stopped early, as `head` does, and 101 if the Python crashes or gives a number that's out of range.
 
 ## Fitting on the buses
-With `--capacity`, crowding is judged by the "per bus" figures, in whole riders, as the load tables print them. A plan's overfill is how far its fullest bus is above the capacity, or 0 if it fits. A new plan still has to save time within the limit. Among such plans and the old one, the least overfill wins, and then the least total time. **Times still don't count waiting for a bus with room.**
+With `--capacity`, crowding is judged by the "per bus" figures, in whole riders, as the load tables print them. Every load is rounded to the nearest rider, and an exact half goes up. A plan's overfill is how far its fullest bus is above the capacity, or 0 if it fits. A new plan still has to save time within the limit. Among such plans and the old one, the least overfill wins, and then the least total time. **Times still don't count waiting for a bus with room.**
 
 The example's old plan has 62 riders on its fullest bus. With `--capacity 48`, the report begins:
 
@@ -80,6 +80,7 @@ These hold for the run as a whole.
 - The old rule is asked about the trips that were read, and the command line's fleet and expresses.
 - A plan's times and changes are the ones that the old module gave for that plan's services. Every plan is timed with the running times that were read, `--dwell` and `--layover`.
 - A plan's loads are the ones that the old module gave for that plan's services, on that same corridor, with the trips that were read. A table of loads is made for the old plan and for the adopted one. Without a capacity, loads are worked out for no other.
+- Each figure in those tables, an hour or per bus, is the old module's exact load, rounded to the nearest rider, with halves up.
 - With a capacity, those tables are made from the very figures that the plan was chosen by. The line on whether it fits is made from the adopted plan's, and says that it fits just when none of them is above `--capacity`.
 - The search shakes a plan exactly `--restarts` times.
 - The report is made from the plan that the search returned, and a run that succeeds prints all of it.
@@ -88,7 +89,6 @@ These hold for the run as a whole.
 The proofs leave these to the tests.
 
 - That Python's times, exact changes and loads are right.
-- Turning those loads into whole riders per bus, which every rule on `--capacity` goes by. A load of exactly 52.5 may come out as 52 or as 53, and that can decide whether a plan fits.
 - Reading the text of the two files, and writing the text of the report, including that each line and table gets into it.
 - That a run succeeds, and which plans the search tries. So "The old plan stays" doesn't prove that there's no better one.
 
@@ -96,14 +96,15 @@ The proofs leave these to the tests.
 The run ends with no report if one of these fails. It's proved that no old plan or loads get past them.
 
 - The old plan keeps the first four rules above.
-- The loads on each segment add up to the trips that cross it in that direction, to one part in a billion.
+- The loads on each segment add up exactly to the trips that cross it in that direction.
 - A service with no buses carries nobody, and no service's load changes at a station that it skips.
-- A service's buses an hour are finite, and are above zero just when it has buses.
+- A service's buses an hour are above zero just when it has buses.
 
 ## What's only tested
 - The Python. Times, each service's share of the riders and its buses an hour are compared with a slow model in exact fractions, ties included. The old rule's ranking is tried on random trips, and the conversion to milliseconds on examples. On 80 close calls, and in the scripts below, that model also confirms that the printed plan keeps the limit and saves time.
 - Reading the command line and the files, with each separator, and with quotes, spaces and extra columns.
 - The report's text: its patterns, loads, riders per bus, stars, fullest buses, required stops, journeys and totals, and that the line on whether the plan fits is in it. Scripts read the whole report back and check it against the old module, on 62 short corridors and one of 40 stations. All but two of them are run with a capacity, with required stops and with neither.
+- That the printed loads are the slow model's, exactly. That's tried on all of those reports, on 40 with a load that ends in a half, and on 20 with huge numbers.
 - That a new plan merges services with the same stops, and that the same input gives the same plan.
 - How good the search is. It finds the best of all plans on the tests' corridors of seven stations with one express, of six with two, and of five with three. On those of eleven, no change of one stop or one bus improves its plan. It may miss the best on others.
 - How good it is with a capacity. It finds the best of all plans on the tests' corridors of four stations, and on those of eleven, no change of one stop or one bus improves its plan. On the example, `--capacity 48` finds a plan that fits within half a minute.

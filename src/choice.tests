@@ -1,6 +1,6 @@
-import ./old_module { Changes, Express, Loads, OldModule, Road }
+import ./old_module { Changes, Express, Loads, OldModule, PlanLoads, Road }
 import ./plan { Buses, Service }
-import ./samples { four_stations, plan_of, service, trips_of }
+import ./samples { four_stations, fraction, nat, nats, plan_of, service, trips_of }
 
 // Ten riders go from A to D, and one from B to C. The limit is a minute.
 fn sample() -> Corridor { four_stations(trips_of(4, [(0, 3, 10), (1, 2, 1)])) }
@@ -36,10 +36,12 @@ FakeModule is OldModule {
     panic("a Choice is given its old plan")
   }
 
-  fn segment_loads(self, _road: Road, _trips: Trips, _services: [Service]) -> List<Loads> {
+  fn segment_loads(self, _road: Road, _trips: Trips, _services: [Service]) -> PlanLoads {
     fullest = @fullest else panic("a Choice with no capacity doesn't look at loads")
-    empty = Loads { buses: 1.0, outbound: [0.0, 0.0, 0.0], inbound: [0.0, 0.0, 0.0] }
-    [Loads { ..empty, buses: 11.0 / fullest, outbound: [10.0, 11.0, 10.0] }, empty]
+    tenths = (10.0 * fullest).round().to_int() else panic("a sample's load is small")
+    empty = Loads { buses: fraction(1), outbound: nats([0, 0, 0]), inbound: nats([0, 0, 0]) }
+    local = Loads { ..empty, buses: fraction(110, tenths), outbound: nats([10, 11, 10]) }
+    PlanLoads { parts: nat(1), services: [local, empty] }
   }
 }
 

@@ -1,7 +1,8 @@
 // What the old module says about plans. Nothing is proved about Python, so its answers are checked
 // here on their way in.
+import big { Nat }
 import ./corridor { Corridor, Trips, is_square }
-import ./old_module { Changes, Express, Loads, OldModule, PerHour, Road, Times }
+import ./old_module { Changes, Express, Loads, OldModule, PlanLoads, Road, Times }
 import ./plan { Buses, Plan, Service }
 
 pub table WrongAnswer | message: Str {
@@ -98,7 +99,7 @@ pub fn Comparison.of(corridor: Corridor, before: Plan, after: Plan) -> Compariso
 
 // Returns each service's loads, once it has checked that they account for every rider, and put
 // none where no bus could carry them.
-pub fn segment_loads(corridor: Corridor, plan: Plan) -> List<Loads> {
+pub fn segment_loads(corridor: Corridor, plan: Plan) -> PlanLoads {
   require plan.station_count == corridor.size()
 
   // The loads are the old estimator's, for this plan, this corridor and its trips.
@@ -107,23 +108,23 @@ pub fn segment_loads(corridor: Corridor, plan: Plan) -> List<Loads> {
   }
 
   claim if succeeds {
-    last OldModule.segment_loads returned loads and identical(result, loads)
+    last OldModule.segment_loads returned loads and result == loads
   }
 
   // No rider is lost or invented, and none is put where no bus could carry them.
   claim if succeeds {
-    are_possible(result, plan) and count_every_rider(result, corridor.trips)
+    are_possible(result.services, plan) and count_every_rider(result, corridor.trips)
   }
 
   loads = OldModule.segment_loads(road_of(corridor), corridor.trips, plan.services)
   segments = corridor.size() - 1
-  if loads.size != plan.services.size
-      or loads.any(one => one.outbound.size != segments or one.inbound.size != segments) {
+  if loads.services.size != plan.services.size
+      or loads.services.any(one => one.outbound.size != segments or one.inbound.size != segments) {
     fail WrongAnswer.loads
   }
 
   for number, service in plan.services {
-    if not fits(loads[number], service) { fail WrongAnswer.service_loads }
+    if not fits(loads.services[number], service) { fail WrongAnswer.service_loads }
   }
 
   for segment in 0..segments {
@@ -139,17 +140,16 @@ spec fn are_possible(loads: [Loads], plan: Plan) -> Bool {
 }
 
 spec fn is_possible(loads: Loads, service: Service) -> Bool {
-  loads.buses.is_finite()
-    and (loads.buses > 0.0) == (service.buses >= 1)
+  (loads.buses.numerator.value() > 0) == (service.buses >= 1)
     and could_ride(service, loads.outbound)
     and could_ride(service, loads.inbound)
 }
 
 // A service with no buses carries nobody, and nobody gets on or off where it doesn't stop.
-spec fn could_ride(service: Service, riders: [F64]) -> Bool {
+spec fn could_ride(service: Service, riders: [Nat]) -> Bool {
   riders.size == service.stops.size - 1
     and if service.buses == 0 {
-      every load in riders { load == 0.0 }
+      every load in riders { load.value() == 0 }
     } else {
       every station in 1..riders.size {
         service.stops[station] or riders[station - 1] == riders[station]
@@ -157,20 +157,19 @@ spec fn could_ride(service: Service, riders: [F64]) -> Bool {
     }
 }
 
-spec fn count_every_rider(loads: [Loads], trips: Trips) -> Bool {
+spec fn count_every_rider(loads: PlanLoads, trips: Trips) -> Bool {
   every segment in 0..trips.size - 1 { count_segment(loads, trips, segment) }
 }
 
-spec fn count_segment(loads: [Loads], trips: Trips, segment: Int) -> Bool {
-  is_close(loads.map(one => one.outbound.get(segment) else 0.0), outbound_riders(trips, segment))
-    and is_close(
-      loads.map(one => one.inbound.get(segment) else 0.0),
-      inbound_riders(trips, segment),
-    )
+spec fn count_segment(loads: PlanLoads, trips: Trips, segment: Int) -> Bool {
+  loads.services.sum(one => load_at(one.outbound, segment))
+      == loads.parts.value() * outbound_riders(trips, segment)
+    and loads.services.sum(one => load_at(one.inbound, segment))
+      == loads.parts.value() * inbound_riders(trips, segment)
 }
 
-spec fn is_close(shares: [F64], riders: Int) -> Bool {
-  0 <= riders <= Int.max_value() and (shares.sum() - F64(riders)).abs() <= 1e-9 * F64(riders)
+spec fn load_at(loads: [Nat], segment: Int) -> Int {
+  if loads.get(segment) is some(load) { load.value() } else { 0 }
 }
 
 // A segment runs from the station of the same number to the next.
@@ -200,12 +199,12 @@ fn fits(loads: Loads, service: Service) -> Bool {
   require loads.outbound.size == service.stops.size - 1, loads.inbound.size == loads.outbound.size
   claim result == is_possible(loads, service)
 
-  if not loads.buses.is_finite() or (loads.buses > 0.0) != (service.buses > 0) { return false }
+  if loads.buses.is_zero() != (service.buses == 0) { return false }
   can_carry(service, loads.outbound) and can_carry(service, loads.inbound)
 }
 
-fn can_carry(service: Service, riders: [PerHour]) -> Bool {
-  if service.buses == 0 { return riders.all(load => load == 0.0) }
+fn can_carry(service: Service, riders: [Nat]) -> Bool {
+  if service.buses == 0 { return riders.all(load => load.is_zero()) }
   for station in 1..riders.size {
     if not service.stops[station] and riders[station - 1] != riders[station] { return false }
   }
@@ -213,8 +212,8 @@ fn can_carry(service: Service, riders: [PerHour]) -> Bool {
   true
 }
 
-fn segment_adds_up(loads: [Loads], corridor: Corridor, segment: Size) -> Bool {
-  require loads.all(one => segment < one.outbound.size and segment < one.inbound.size)
+fn segment_adds_up(loads: PlanLoads, corridor: Corridor, segment: Size) -> Bool {
+  require loads.services.all(one => segment < one.outbound.size and segment < one.inbound.size)
   require segment < corridor.size() - 1
   claim result == count_segment(loads, corridor.trips, segment)
 
@@ -238,23 +237,18 @@ fn segment_adds_up(loads: [Loads], corridor: Corridor, segment: Size) -> Bool {
   prove outbound >= 0 and inbound >= 0
   prove outbound == outbound_riders(corridor.trips, segment)
   prove inbound == inbound_riders(corridor.trips, segment)
-  prove identical(
-    loads.map(one => one.outbound[segment]),
-    loads.map(one => one.outbound.get(segment) else 0.0),
-  )
-  prove identical(
-    loads.map(one => one.inbound[segment]),
-    loads.map(one => one.inbound.get(segment) else 0.0),
-  )
-  adds_up(loads.map(one => one.outbound[segment]), outbound)
-    and adds_up(loads.map(one => one.inbound[segment]), inbound)
-}
 
-// The shares are floats, so their sum may be off in its last few digits.
-fn adds_up(shares: [F64], riders: Int) -> Bool {
-  claim if riders >= 0 { result == is_close(shares, riders) }
+  var carried_out = Nat.zero(), carried_in = Nat.zero()
+  for at, service in loads.services {
+    invariant carried_out.value() == loads.services[..at].sum(one => load_at(one.outbound, segment))
+    invariant carried_in.value() == loads.services[..at].sum(one => load_at(one.inbound, segment))
 
-  (shares.sum() - F64(riders)).abs() <= 1e-9 * F64(riders)
+    carried_out = carried_out.add(service.outbound[segment])
+    carried_in = carried_in.add(service.inbound[segment])
+  }
+
+  carried_out.compare(loads.parts.mul(Nat.from_u64(u64(outbound)))) == 0
+    and carried_in.compare(loads.parts.mul(Nat.from_u64(u64(inbound)))) == 0
 }
 
 fn road_of(corridor: Corridor) -> Road {

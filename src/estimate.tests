@@ -1,5 +1,5 @@
 // These tests call the real Python, except where `answer_next` stands in for it.
-import ./samples { four_stations, plan_of, service, trips_of }
+import ./samples { four_stations, fraction, nat, nats, plan_of, service, trips_of }
 
 fn sample() -> Corridor { four_stations(trips_of(4, [(0, 3, 90), (2, 0, 7)])) }
 
@@ -58,53 +58,59 @@ test "times that leave out a journey are refused" {
   expect Estimate.of(sample(), plan_of([service("xxxx", 5)])) fails :times
 }
 
+fn in_parts(loads: PlanLoads, riders: [Int]) -> List<Nat> {
+  nats(riders).map(count => count.mul(loads.parts))
+}
+
 // The local comes 18 times an hour and the express 9, and riders from A to D take either.
 test "riders divide between services as their buses do" {
   loads = segment_loads(sample(), plan_of([service("xxxx", 5), service("x..x", 2)]))
-  expect loads.map(one => one.buses.round()) == [18.0, 9.0]
-  expect loads.map(one => one.outbound.map(riders => riders.round()))
-    == [[60.0, 60.0, 60.0], [30.0, 30.0, 30.0]]
-  expect loads.map(one => one.inbound) == [[7.0, 7.0, 0.0], [0.0, 0.0, 0.0]]
+  expect loads.services.map(one => one.buses) == [fraction(18), fraction(9)]
+  expect loads.services.map(one => one.outbound)
+    == [in_parts(loads, [60, 60, 60]), in_parts(loads, [30, 30, 30])]
+  expect loads.services.map(one => one.inbound)
+    == [in_parts(loads, [7, 7, 0]), in_parts(loads, [0, 0, 0])]
 }
 
+fn in_whole_riders(services: [Loads]) -> PlanLoads { PlanLoads { parts: nat(1), services } }
+
 test "loads that lose a rider, invent one or leave out a segment are refused" {
-  right = Loads { buses: 18.0, outbound: [90.0, 90.0, 90.0], inbound: [7.0, 7.0, 0.0] }
+  right = Loads { buses: fraction(18), outbound: nats([90, 90, 90]), inbound: nats([7, 7, 0]) }
   wrong = each(
-    Loads { ..right, outbound: [90.0, 90.0, 89.0] },
-    Loads { ..right, inbound: [7.0, 7.0, 1.0] },
-    Loads { ..right, inbound: [7.0, 7.0] },
+    Loads { ..right, outbound: nats([90, 90, 89]) },
+    Loads { ..right, inbound: nats([7, 7, 1]) },
+    Loads { ..right, inbound: nats([7, 7]) },
   )
 
-  OldModule.segment_loads.answer_next([wrong])
+  OldModule.segment_loads.answer_next(in_whole_riders([wrong]))
   expect segment_loads(sample(), plan_of([service("xxxx", 5)])) fails :loads
 }
 
 // Each segment's sum is right in all of these.
 test "loads that a service couldn't carry are refused" {
   plan = plan_of([service("xxxx", 5), service("xx.x", 0), service("x..x", 2)])
-  local = Loads { buses: 18.0, outbound: [60.0, 60.0, 60.0], inbound: [7.0, 7.0, 0.0] }
-  idle = Loads { buses: 0.0, outbound: [0.0, 0.0, 0.0], inbound: [0.0, 0.0, 0.0] }
-  express = Loads { ..idle, buses: 9.0, outbound: [30.0, 30.0, 30.0] }
-  OldModule.segment_loads.answer_next([local, idle, express])
-  expect segment_loads(sample(), plan) == [local, idle, express]
+  local = Loads { buses: fraction(18), outbound: nats([60, 60, 60]), inbound: nats([7, 7, 0]) }
+  idle = Loads { buses: fraction(0), outbound: nats([0, 0, 0]), inbound: nats([0, 0, 0]) }
+  express = Loads { ..idle, buses: fraction(9), outbound: nats([30, 30, 30]) }
+  OldModule.segment_loads.answer_next(in_whole_riders([local, idle, express]))
+  expect segment_loads(sample(), plan).services == [local, idle, express]
 
   wrong: List<Loads> = each(
     // Riders are on the service that has no buses.
-    [local, Loads { ..idle, outbound: express.outbound }, Loads { ..idle, buses: 9.0 }],
+    [local, Loads { ..idle, outbound: express.outbound }, Loads { ..idle, buses: fraction(9) }],
     [Loads { ..local, inbound: idle.inbound }, Loads { ..idle, inbound: local.inbound }, express],
     // Riders get on or off the express where it doesn't stop.
     [
-      Loads { ..local, outbound: [61.0, 60.0, 60.0] },
+      Loads { ..local, outbound: nats([61, 60, 60]) },
       idle,
-      Loads { ..express, outbound: [29.0, 30.0, 30.0] },
+      Loads { ..express, outbound: nats([29, 30, 30]) },
     ],
     [Loads { ..local, inbound: idle.inbound }, idle, Loads { ..express, inbound: local.inbound }],
-    // Buses come that the service doesn't have, or its own never come, or there's no end to them.
-    [local, Loads { ..idle, buses: 9.0 }, express],
-    [local, idle, Loads { ..express, buses: 0.0 }],
-    [local, idle, Loads { ..express, buses: F64.infinity() }],
+    // Buses come that the service doesn't have, or its own never come.
+    [local, Loads { ..idle, buses: fraction(9) }, express],
+    [local, idle, Loads { ..express, buses: fraction(0) }],
   )
 
-  OldModule.segment_loads.answer_next(wrong)
+  OldModule.segment_loads.answer_next(in_whole_riders(wrong))
   expect segment_loads(sample(), plan) fails :service_loads
 }

@@ -1,7 +1,9 @@
 // A plan's loads in whole riders. They're rounded just once, here, so that crowding is judged by
 // the same figures that the report prints.
+import big { Nat }
 import ./corridor { Corridor }
 import ./estimate { segment_loads }
+import ./fraction { Denominator, Fraction, rounds_to }
 import ./old_module { Loads }
 import ./plan { Plan }
 
@@ -30,17 +32,18 @@ pub fn LoadTable.of(corridor: Corridor, plan: Plan) -> LoadTable {
   claim if succeeds {
     result.plan == plan
       and last segment_loads returned checked
-      and every service, loads in checked {
+      and every service, loads in checked.services {
         plan.services[service].buses == 0 or any column in result.columns {
-          column.service == service and column.loads == round_trip(loads)
+          column.service == service and is_round_trip(column.loads, loads, checked.parts)
         }
       }
   }
 
+  exact = segment_loads(corridor, plan)
   var columns = List<Column>()
-  for service, loads in segment_loads(corridor, plan) {
+  for service, loads in exact.services {
     if plan.services[service].buses > 0 {
-      columns.push(Column { service, loads: round_trip(loads) })
+      columns.push(Column { service, loads: round_trip(loads, exact.parts) })
     }
   }
 
@@ -81,11 +84,33 @@ pub fn LoadTable.overfill(self, capacity: Capacity) -> Riders {
   max(@fullest(), capacity) - capacity
 }
 
-fn round_trip(loads: Loads) -> List<Load> {
-  (loads.outbound + loads.inbound.reversed()).map(riders => Load {
-    riders: whole(riders),
-    per_bus: whole(riders / loads.buses),
-  })
+fn round_trip(loads: Loads, parts: Denominator) -> List<Load> {
+  require not loads.buses.is_zero()
+  claim is_round_trip(result, loads, parts)
+
+  (loads.outbound + loads.inbound.reversed()).map(carried => Load.of(carried, parts, loads.buses))
 }
 
-fn whole(riders: F64) -> Riders { i128(riders.round()) }
+spec fn is_round_trip(rows: [Load], loads: Loads, parts: Nat) -> Bool {
+  exact = loads.outbound + loads.inbound.reversed()
+  rows.size == exact.size
+    and every at, row in rows { is_load_of(row, exact[at], parts, loads.buses) }
+}
+
+fn Load.of(carried: Nat, parts: Denominator, buses: Fraction) -> Load {
+  require not buses.is_zero()
+  claim is_load_of(result, carried, parts, buses)
+
+  riders = Fraction { numerator: carried, denominator: parts }
+  Load { riders: riders.rounded(), per_bus: riders.divided_by(buses).rounded() }
+}
+
+// Each figure is the exact load, rounded to the nearest rider, with halves up.
+spec fn is_load_of(load: Load, carried: Nat, parts: Nat, buses: Fraction) -> Bool {
+  rounds_to(carried.value(), parts.value(), load.riders)
+    and rounds_to(
+      carried.value() * buses.denominator.value(),
+      parts.value() * buses.numerator.value(),
+      load.per_bus,
+    )
+}

@@ -1,12 +1,5 @@
 import ./samples { four_stations, plan_of, service, trips_of }
 
-test whole {
-  0.0     => 0
-  82.4999 => 82
-  82.5    => 83
-  1.7e19  => 17_000_000_000_000_000_000
-}
-
 // The local comes 18 times an hour. The express comes 36, and takes every trip between the
 // terminals.
 test "the fullest bus may be on any service, in either direction" {

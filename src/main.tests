@@ -1,6 +1,7 @@
 // These tests run the real main, and the real Python, on a simulated machine.
 import server/scenarios { CommandResult, run_command, write_file }
-import ./old_module { OldModule }
+import ./old_module { OldModule, PlanLoads }
+import ./samples { nat }
 
 const stations_csv = "station,seconds\nHéroes,\nVirrey,100\nPrado,100\nAlcalá,100\n"
 const trips_csv = "from,to,trips\nHéroes,Alcalá,900\nAlcalá,Héroes,300\nVirrey,Prado,36\n"
@@ -240,7 +241,7 @@ test "a wrong answer from the old module ends the run with no report" with scena
 
 test "wrong loads end the run with no report, though the plan is chosen" with scenarios {
   with_tool(() => {
-    OldModule.segment_loads.answer_next([])
+    OldModule.segment_loads.answer_next(PlanLoads { parts: nat(1), services: [] })
     expect run_command("{files} --fleet 9 --express 2:4 --limit 0") == CommandResult {
       exit_code: 1,
       stderr: "express-stops: the old module's loads don't add up to the trips\n",

@@ -4,7 +4,8 @@ import math
 from fractions import Fraction
 
 import express_plan
-from stet import Loads, Service
+import stet
+from stet import Loads, PlanLoads, Service
 
 
 def busiest_stations_plan(trips, fleet, expresses):
@@ -20,19 +21,23 @@ def journey_times(road, services):
 
 
 def journey_changes(road, before, after):
-    exact_road = _road(road)._replace(layover=Fraction(road.layover))
-    old, new = (express_plan.journey_times(exact_road, _plan(services)) for services in (before, after))
+    old, new = (express_plan.journey_times(_exact_road(road), _plan(services)) for services in (before, after))
     return [[math.ceil((now - was) * 1000) for was, now in zip(*rows)] for rows in zip(old, new)]
 
 
 def segment_loads(road, trips, services):
-    loads = express_plan.segment_loads(_road(road), trips, _plan(services))
-    frequencies = express_plan.buses_an_hour(_road(road), _plan(services))
-    return [Loads(frequency, outbound, inbound) for frequency, (outbound, inbound) in zip(frequencies, loads)]
+    parts, loads = express_plan.exact_segment_loads(_road(road), trips, _plan(services))
+    frequencies = express_plan.buses_an_hour(_exact_road(road), _plan(services))
+    buses = [stet.Fraction(frequency.numerator, frequency.denominator) for frequency in frequencies]
+    return PlanLoads(parts, [Loads(an_hour, outbound, inbound) for an_hour, (outbound, inbound) in zip(buses, loads)])
 
 
 def _road(road):
     return express_plan.Road(road.running, road.dwell, road.layover)
+
+
+def _exact_road(road):
+    return _road(road)._replace(layover=Fraction(road.layover))
 
 
 def _plan(services):

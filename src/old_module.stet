@@ -1,5 +1,7 @@
 // The calls to the planners' old module, legacy/express_plan.py. old_module.py answers the port.
+import big { Nat }
 import ./corridor { Seconds, Trips }
+import ./fraction { Denominator, Fraction }
 import ./plan { Buses, Service }
 
 pub type Milliseconds = Int where it >= 0
@@ -30,14 +32,16 @@ pub Express is FromText {
   }
 }
 
-pub type PerHour = F64 where it >= 0.0
+// One service's buses an hour each way, and its riders an hour between each station and the next.
+pub data Loads { buses: Fraction, outbound: List<Nat>, inbound: List<Nat> }
 
-// One service's buses each way, and its riders between each station and the next.
-pub data Loads { buses: PerHour, outbound: List<PerHour>, inbound: List<PerHour> }
+// Services share riders, so their loads are counted in parts, and `parts` of them make one rider.
+// That keeps every load exact.
+pub data PlanLoads { parts: Denominator, services: List<Loads> }
 
 pub port OldModule {
   busiest_stations_plan(trips: Trips, fleet: Buses, expresses: [Express]) readonly -> List<Service>
   journey_times(road: Road, services: [Service]) readonly -> Times
   journey_changes(road: Road, before: [Service], after: [Service]) readonly -> Changes
-  segment_loads(road: Road, trips: Trips, services: [Service]) readonly -> List<Loads>
+  segment_loads(road: Road, trips: Trips, services: [Service]) readonly -> PlanLoads
 }

@@ -1,6 +1,8 @@
 // Helpers that the tests share.
+import big { Nat }
 import random
 import ./corridor { Corridor, Stations, Trips }
+import ./fraction { Fraction }
 import ./plan { Buses, Plan, Service }
 
 // In a pattern such as "x.x", an x is a stop.
@@ -42,4 +44,12 @@ pub fn random_corridor(seed: u64, size: Size) -> Corridor {
   }
 
   Corridor { stations: Stations { names, running }, trips, dwell: 60, layover: 120 }
+}
+
+pub fn nat(number: Int) -> Nat { Nat.from_u64(u64(number)) }
+
+pub fn nats(numbers: [Int]) -> List<Nat> { numbers.map(nat) }
+
+pub fn fraction(numerator: Int, denominator: Int = 1) -> Fraction {
+  Fraction { numerator: nat(numerator), denominator: nat(denominator) }
 }

@@ -237,10 +237,13 @@ test "the adopted plan keeps the rules" (
 
 fn fullest_bus(corridor: Corridor, services: [Service]) -> Int {
   var fullest = 0
-  for loads in OldModule.segment_loads(road_of(corridor), corridor.trips, services) {
-    if loads.buses == 0.0 { continue }
+  exact = OldModule.segment_loads(road_of(corridor), corridor.trips, services)
+  for loads in exact.services {
+    if loads.buses.is_zero() { continue }
+    buses = exact.parts.mul(loads.buses.numerator).to_integer()
     for riders in loads.outbound + loads.inbound {
-      fullest = max(fullest, (riders / loads.buses).to_fixed(0).to_int() else panic("it's whole"))
+      per_bus = riders.mul(loads.buses.denominator).to_integer().div_rounded(buses, :half_up)
+      fullest = max(fullest, per_bus?.to_int() else panic("a sample's load is small"))
     }
   }
 
