@@ -1454,3 +1454,33 @@ test "services with the same stops round the same half alike" with scenarios {
       """,
   )
 }
+
+test "Needed counts the riders that rounding leaves out" with scenarios {
+  sample = Sample { stations: "station,seconds\nA,\nB,1620\n", trips: "from,to,trips\nA,B,816\n" }
+
+  expect_report(
+    sample,
+    "--fleet 40 --express 2:0 --limit 60 --capacity 80",
+    """
+      The old plan stays: no better plan was found for this limit and capacity.
+      An hour's riders spend 377.4 hours waiting and riding.
+      This plan fits: its fullest bus carries 20, and the capacity is 80.
+
+      Stopping patterns
+             Old local  Old express 1
+      Buses         40              0
+      A           stop              -
+      B           stop              -
+
+      Fullest buses
+      Service    Segment  Per bus  Buses  Needed
+      Old local  A > B         20     40      11
+
+      Old plan's segment loads, in riders an hour
+      Segment  local  per bus
+      A > B      816       20
+      B > A        0        0
+
+      """,
+  )
+}
