@@ -22,7 +22,7 @@ def checked_plans(road, trips, fleet, expresses, limit, restarts, capacity=None,
     if required:
         report = check_stops(report, required, len(trips), len(expresses))
     if capacity is not None:
-        report = check_crowding(report, capacity)
+        report = check_crowding(report, capacity, road, trips, len(expresses))
     summary, patterns, old_loads, *rest = report.split("\n\n")
     old_plan, new_plan = read_plans(patterns, len(trips), len(expresses))
     assert old_plan == [
@@ -132,19 +132,20 @@ def skips(plan, station):
     return any(service.buses and not service.stops[station] for service in plan)
 
 
-def check_crowding(report, capacity):
+def check_crowding(report, capacity, road, trips, express_count):
     """Checks all that a capacity adds against the printed load tables, and returns the report without it."""
     summary, patterns, fullest_buses, *rest = report.split("\n\n")
     buses = dict(zip(headings(patterns), map(int, rows(patterns)[0][1:]), strict=True))
     expected, fullest = [["Fullest buses"], ["Service", "Segment", "Per bus", "Buses", "Needed"]], {}
-    for age, section in zip(["Old", "New"], rest):
+    needed = {service: int(cell) for service, *_, cell in cells_of(fullest_buses)[2:]}
+    for age, plan, section in zip(["Old", "New"], read_plans(patterns, len(trips), express_count), rest):
+        check_needed(needed, age, road, trips, plan, capacity)
         segments, *columns = zip(*cells_of(section)[2:], strict=True)
         for name, printed in zip(headings(section)[1::2], columns[1::2], strict=True):
             figures = [int(cell.removeprefix("*")) for cell in printed]
             assert [cell.startswith("*") for cell in printed] == [figure > capacity for figure in figures]
             at, service = figures.index(max(figures)), f"{age} {name}"
-            needed = math.ceil(Fraction(buses[service] * figures[at], capacity))
-            expected.append([service, segments[at], printed[at], str(buses[service]), str(needed)])
+            expected.append([service, segments[at], printed[at], str(buses[service]), str(needed[service])])
             fullest[age] = max(fullest.get(age, 0), figures[at])
     assert cells_of(fullest_buses) == expected
 
@@ -154,6 +155,21 @@ def check_crowding(report, capacity):
     verdict = "fits" if adopted <= capacity else "is overfull"
     assert third == f"This plan {verdict}: its fullest bus carries {adopted}, and the capacity is {capacity}."
     return "\n\n".join([f"{first}\n{second}", patterns, *rest]).replace("*", " ")
+
+
+def check_needed(needed, age, road, trips, plan, capacity):
+    on_board = riders_on_board(road, trips, plan)
+
+    def fits(number, buses):
+        loads = [riders for (carrier, _, _), riders in on_board.items() if carrier == number and riders > 0]
+        buses_an_hour = 3600 * frequency(road, plan[number]._replace(buses=buses))
+        return all(buses > 0 and nearest(riders / buses_an_hour) <= capacity for riders in loads)
+
+    for number, service in enumerate(plan):
+        if service.buses:
+            buses = needed[f"{age} {service_name(number)}"]
+            assert fits(number, buses), f"{buses} buses are too few"
+            assert buses == 0 or not fits(number, buses - 1), f"{buses - 1} buses are enough"
 
 
 def check_journeys(section, verb, sign, trips, old, new):
