@@ -15,9 +15,11 @@ None.
 9. In a new plan, no bus passes a station that I named without stopping.
 10. Every row of my files is read, or the file is refused.
 11. Each load that's printed or judged is the exact load, rounded to the nearest rider, with halves up.
+12. A service's riders fit on `Needed` buses, and on no fewer.
 
 ## Other rules
 - Crowding counts only with `--capacity`, a whole number from 1 up. It's judged by the per bus figures in whole riders, as the load tables print them. A plan's overfill is how far its highest figure is above the capacity, or 0 if it fits.
+- A service's fullest segment is the first with its highest per bus figure. `Needed` goes by the exact riders on every segment, so another one may decide it.
 - Among the old plan and the new ones that make the required stops and save time within the limit, the least overfill wins, and then the least total time.
 - If the old plan skips a required stop, a new one needn't save time. It's enough that it keeps the limit, and is neither slower in total nor more overfull. An express with no buses skips nothing.
 - `--stop` never forces a plan that breaks the limit, is slower in total or is more overfull than the old one. If no other plan that makes the stops is found, the old plan stays, the report marks the stations that it skips, and the exit code is 0.

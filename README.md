@@ -40,7 +40,7 @@ The example's old plan has 62 riders on its fullest bus. With `--capacity 48`, t
     They spend 1537.5 hours waiting and riding, against 1568.0 before.
     This plan fits: its fullest bus carries 48, and the capacity is 48.
 
-If no plan that fits is found, the third line says that the plan is overfull, and the exit code is still 0. After the stopping patterns, the table `Fullest buses` gives each service's fullest segment, and as `Needed`, how many buses those same riders would take. There and in the load tables, a per bus figure above the capacity has a star, as in `*62`.
+If no plan that fits is found, the third line says that the plan is overfull, and the exit code is still 0. After the stopping patterns, the table `Fullest buses` gives each service's fullest segment, and as `Needed`, the fewest buses on which it would fit, if it kept its stops and its exact riders an hour on every segment. That's 0 just for a service that carries nobody. There and in the load tables, a per bus figure above the capacity has a star, as in `*62`.
 
 A capacity makes the search up to about a third slower. If the corridor has no more than 50,000 plans, it also tries them all, which adds up to about 20 seconds, however few the restarts. On a larger one it may miss a plan that fits.
 
@@ -82,6 +82,7 @@ These hold for the run as a whole.
 - A plan's loads are the ones that the old module gave for that plan's services, on that same corridor, with the trips that were read. A table of loads is made for the old plan and for the adopted one. Without a capacity, loads are worked out for no other.
 - Each figure in those tables, an hour or per bus, is the old module's exact load, rounded to the nearest rider, with halves up.
 - With a capacity, those tables are made from the very figures that the plan was chosen by. The line on whether it fits is made from the adopted plan's, and says that it fits just when none of them is above `--capacity`.
+- The buses that are worked out for `Needed` are enough for each of the service's exact loads, and no fewer would be.
 - The search shakes a plan exactly `--restarts` times.
 - The report is made from the plan that the search returned, and a run that succeeds prints all of it.
 - With a new plan, each journey whose time changed is passed once to the table of losses or of gains, whichever fits, with its riders and both times. No other journey is.

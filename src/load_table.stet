@@ -5,7 +5,7 @@ import ./corridor { Corridor }
 import ./estimate { segment_loads }
 import ./fraction { Denominator, Fraction, rounds_to }
 import ./old_module { Loads }
-import ./plan { Plan }
+import ./plan { Buses, Plan }
 
 // With the largest counts and times that are allowed, the riders on one bus don't fit in an Int.
 pub type Riders = i128
@@ -14,10 +14,11 @@ pub type Riders = i128
 pub type Capacity = Int where it >= 1
 
 // What one service carries on one segment, in an hour and on each bus.
-pub data Load { riders: Riders, per_bus: Riders }
+pub data Load { riders: Riders, per_bus: Riders, exact_per_bus: Fraction }
 
 // One service's loads, with a row for each segment of a round trip.
-pub data Column { service: Size, loads: List<Load> } where not loads.is_empty()
+pub data Column { service: Size, buses: Buses, loads: List<Load> }
+  where buses >= 1 and not loads.is_empty()
 
 // It has a column for each service that has buses. Only `LoadTable.of` makes one, so a plan can't
 // be paired with another plan's loads.
@@ -34,7 +35,9 @@ pub fn LoadTable.of(corridor: Corridor, plan: Plan) -> LoadTable {
       and last segment_loads returned checked
       and every service, loads in checked.services {
         plan.services[service].buses == 0 or any column in result.columns {
-          column.service == service and is_round_trip(column.loads, loads, checked.parts)
+          column.service == service
+            and column.buses == plan.services[service].buses
+            and is_round_trip(column.loads, loads, checked.parts)
         }
       }
   }
@@ -42,8 +45,9 @@ pub fn LoadTable.of(corridor: Corridor, plan: Plan) -> LoadTable {
   exact = segment_loads(corridor, plan)
   var columns = List<Column>()
   for service, loads in exact.services {
-    if plan.services[service].buses > 0 {
-      columns.push(Column { service, loads: round_trip(loads, exact.parts) })
+    buses = plan.services[service].buses
+    if buses > 0 {
+      columns.push(Column { service, buses, loads: round_trip(loads, exact.parts) })
     }
   }
 
@@ -57,6 +61,50 @@ pub fn Column.fullest_row(self) -> Size {
   claim every earlier in 0..result { @loads[earlier].per_bus < @loads[result].per_bus }
 
   @loads.find_max_by(load => load.per_bus) else panic("a column has a row")
+}
+
+// Returns the fewest buses on which the service would fit, with the same stops and riders.
+pub fn Column.buses_needed(self, capacity: Capacity) -> i128 {
+  claim result >= 0 and every load in @loads { would_fit(load, @buses, result, capacity) }
+  claim any load in @loads {
+    every fewer in 0..result { not would_fit(load, @buses, fewer, capacity) }
+  }
+
+  needs = @loads.map(load => load.buses_needed(@buses, capacity))
+  busiest = needs.find_max_by(need => need) else panic("a column has a row")
+  prove every at, load in @loads {
+    needs[at] <= needs[busiest] and is_fewest(load, @buses, needs[at], capacity)
+  }
+
+  needs[busiest]
+}
+
+fn Load.buses_needed(self, buses: Buses, capacity: Capacity) -> i128 {
+  require buses >= 1
+  claim is_fewest(self, buses, result, capacity)
+
+  if @exact_per_bus.is_zero() { return 0 }
+
+  // With this many on each of its buses now, a single bus would be over by exactly half a rider.
+  overfills_one = Fraction {
+    numerator: Nat.from_u64(2 * u64(capacity) + 1),
+    denominator: Nat.from_u64(2 * u64(buses)),
+  }
+
+  @exact_per_bus.divided_by(overfills_one).floor() + 1
+}
+
+spec fn is_fewest(load: Load, buses: Int, fewest: Int, capacity: Int) -> Bool {
+  fewest >= 0
+    and would_fit(load, buses, fewest, capacity)
+    and (fewest == 0 or not would_fit(load, buses, fewest - 1, capacity))
+}
+
+// With `other` buses in place of `buses`, the load per bus would be under the capacity plus a half,
+// and so would round to no more than the capacity.
+spec fn would_fit(load: Load, buses: Int, other: Int, capacity: Int) -> Bool {
+  riders = load.exact_per_bus.numerator.value() * buses
+  riders == 0 or 2 * riders < (2 * capacity + 1) * load.exact_per_bus.denominator.value() * other
 }
 
 // Returns the riders on the plan's fullest bus.
@@ -102,15 +150,15 @@ fn Load.of(carried: Nat, parts: Denominator, buses: Fraction) -> Load {
   claim is_load_of(result, carried, parts, buses)
 
   riders = Fraction { numerator: carried, denominator: parts }
-  Load { riders: riders.rounded(), per_bus: riders.divided_by(buses).rounded() }
+  exact_per_bus = riders.divided_by(buses)
+  Load { riders: riders.rounded(), per_bus: exact_per_bus.rounded(), exact_per_bus }
 }
 
 // Each figure is the exact load, rounded to the nearest rider, with halves up.
 spec fn is_load_of(load: Load, carried: Nat, parts: Nat, buses: Fraction) -> Bool {
-  rounds_to(carried.value(), parts.value(), load.riders)
-    and rounds_to(
-      carried.value() * buses.denominator.value(),
-      parts.value() * buses.numerator.value(),
-      load.per_bus,
-    )
+  exact = load.exact_per_bus
+  exact.numerator.value() == carried.value() * buses.denominator.value()
+    and exact.denominator.value() == parts.value() * buses.numerator.value()
+    and rounds_to(exact.numerator.value(), exact.denominator.value(), load.per_bus)
+    and rounds_to(carried.value(), parts.value(), load.riders)
 }

@@ -164,14 +164,12 @@ fn fullest_buses(tables: [(Text, LoadTable)], names: [Text], capacity: Capacity)
     for column in figures.columns {
       at = column.fullest_row()
       per_bus = column.loads[at].per_bus
-      buses = figures.plan.services[column.service].buses
-      needed = (per_bus * buses + capacity - 1) / capacity
       rows.push([
         "{age} {service_name(column.service)}",
         segments[at],
         per_bus_cell(per_bus, capacity),
-        "{buses}",
-        "{needed}",
+        "{column.buses}",
+        "{column.buses_needed(capacity)}",
       ])
     }
   }
