@@ -419,3 +419,22 @@ test "with required stops and too many plans to try, no small change improves th
 
   expect repaired > 0
 }
+
+test "with no capacity or required stop, it finds the best of all plans even with no restarts" {
+  set_time_limit(120s)
+  corridor = random_corridor(u64(each(0..16)), 6)
+  expresses = [Express { stop_count: 3, buses: 3 }, Express { stop_count: 2, buses: 0 }]
+  baseline = old_plan(corridor, 8, expresses)
+  for limit in [u32(60), 600] {
+    expect_unbeaten(Choice.new(corridor, baseline, limit), 0, _ => plans_of_six_stations(8))
+  }
+}
+
+// The local runs alone, or with a nonstop express that has from 1 to 49,999 of the buses.
+test "a corridor with exactly 50,000 plans has them all tried" {
+  set_time_limit(120s)
+  baseline = plan_of([service("xxx", 50_000), service("x.x", 0)])
+  _ = improve(Choice.new(random_corridor(1, 3), baseline, 0), 0)
+  expect Set.of(OldModule.journey_times.calls.map(call => call.args.services[1].buses)).size
+    == 50_000
+}
