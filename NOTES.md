@@ -34,6 +34,7 @@ None.
 - Riders let a slower bus pass if its ride takes exactly as long as waiting for the faster ones and riding them.
 - A plan that only ties with the old one isn't adopted, unless the old one skips a required stop. Each journey's change is rounded up to a millisecond for this, so a plan that saves less than a millisecond a rider may count as a tie, or as slower.
 - The search may withdraw an express, which is then shown with 0 buses and no stops. It never runs more expresses than were given. In a new plan, services with the same stops are merged into the first of them.
+- Toward the 50,000 plans that are all tried, a plan counts once whatever the order of its expresses, and only if it makes the required stops and leaves every trip possible.
 - The same input always gives the same plan.
 - A journey may worsen by exactly the limit, and by no fraction more.
 - Journeys are listed for each direction, largest change first, even those with no riders. A change of under 0.05 s prints as +0.0 or -0.0, and one of under a millisecond may not be listed.

@@ -140,15 +140,18 @@ test "a withdrawn express has no stops and no loads" with scenarios {
   })
 }
 
-// No one move from the old plan helps here, so only a restart finds the better plan.
+// There are too many plans to try them all, and no one move from the old plan helps, so only a
+// restart finds the better plan.
 test "--restarts decides whether the search looks past the nearest plans" with scenarios {
   with_tool(() => {
-    write_file("trips.csv", "from,to,trips\nHéroes,Alcalá,300\nPrado,Alcalá,900\n")
+    rows = List.filled_by(15, at => "S{at + 1},100\n").join("")
+    write_file("stations.csv", "station,seconds\nS0,\n{rows}")
+    write_file("trips.csv", "from,to,trips\nS0,S15,30\nS14,S15,900\n")
     command = "{files} --fleet 10 --express 2:0 --limit 60"
     expect run_command("{command} --restarts 0").stdout.starts_with("The old plan stays")
     for restarts in ["--restarts 20", ""] {
       printed = run_command("{command} {restarts}").stdout
-      expect printed.contains("\nBuses          10              0          5              5\n")
+      expect printed.contains("\nBuses         10              0          8              2\n")
     }
   })
 }

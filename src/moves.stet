@@ -1,6 +1,6 @@
 // The small changes that the search makes to a plan's services. The local's stops never change, and
 // an express's change only at the `skippable` stations.
-import ./plan { Buses, Service }
+import ./plan { Buses, Plan, Service }
 
 pub type Move =
   | toggle(express: Size, station: Size)  // add a stop, or drop it
@@ -96,8 +96,9 @@ pub fn tidied(take services: List<Service>) -> List<Service> {
   services
 }
 
-// Returns every way to share the fleet between the local and expresses with different stops, or
-// none if there are more than `most`. The expresses come in just one of their orders.
+// Returns every way to share the fleet between the local and expresses with different stops that
+// leaves each trip possible, or none if there are more than `most`. The expresses come in just one
+// of their orders.
 pub fn every_plan(
   service_count: Size,
   station_count: Size,
@@ -112,12 +113,16 @@ pub fn every_plan(
     var longer = plans.map(services => services + [idle])
     for services in plans {
       previous = services[express - 1]
-      if previous.buses == 0 or services[0].buses == 0 { continue }
+
+      // It takes three expresses to carry every trip without the local.
+      spare = Int(services[0].buses) - if express < 3 { 1 } else { 0 }
+      if previous.buses == 0 or spare == 0 { continue }
       for stops in patterns.filter(stops => stops < previous.stops) {
-        for buses in 1..=services[0].buses {
-          if longer.size >= most { return none }
+        for buses in 1..=Buses(spare) {
           var next = services + [Service { stops, buses }]
           next[0].buses -= buses
+          if next[0].buses == 0 and Plan.checked(next, station_count, fleet) is none { continue }
+          if longer.size >= most { return none }
           longer.push(next)
         }
       }

@@ -36,16 +36,25 @@ test "moves keep the fleet, the local's stops and the terminals" (picks: List<u8
 }
 
 // Four stations allow three expresses. With five buses, the local runs alone in one plan, with one
-// express in 3 * 5, and with two in 3 * 10.
+// express in 3 * 4, and with two in 3 * 6.
 test "every plan is listed once, unless there are too many" {
-  plans = every_plan(3, 4, [1, 2], 5, 46) else panic("there are 46")
-  expect plans.size == 46
-  expect Set.of(plans.map(services => services.sorted_by(one => one.stops))).size == 46
+  plans = every_plan(3, 4, [1, 2], 5, 31) else panic("there are 31")
+  expect plans.size == 31
+  expect Set.of(plans.map(services => services.sorted_by(one => one.stops))).size == 31
   expect plans.all(services => tidied(services) == services)
   expect plans.all(services => services.sum(one => Int(one.buses)) == 5)
-  expect every_plan(3, 4, [1, 2], 5, 45) is none
-  expect every_plan(2, 100, skippable_stations(100, []), 5, 46) is none
-  expect every_plan(2, 3, [1], Buses.max_value(), 46) is none
+  expect every_plan(3, 4, [1, 2], 5, 30) is none
+  expect every_plan(2, 100, skippable_stations(100, []), 5, 31) is none
+  expect every_plan(2, 3, [1], Buses.max_value(), 31) is none
+}
+
+// Five stations allow seven expresses. With three buses, the local runs alone in one plan, with one
+// express in 7 * 2, and with two in 21. Only one set of three can do without it.
+test "a plan with no local is listed only if it leaves every trip possible" {
+  plans = every_plan(4, 5, [1, 2, 3], 3, 37) else panic("there are 37")
+  expect plans.size == 37
+  expect plans.filter(services => services[0].buses == 0)
+    == [[service("xxxxx", 0), service("xxx.x", 1), service("xx.xx", 1), service("x.xxx", 1)]]
 }
 
 test "a required stop is added to every service, and no move or listed plan drops it" {
@@ -56,8 +65,8 @@ test "a required stop is added to every service, and no move or listed plan drop
   expect skippable == [1, 3]
 
   moves = simple_moves(3, skippable, 7) + trades(3, skippable)
-  listed = every_plan(3, 5, skippable, 5, 46) else panic("there are as many as on four stations")
-  expect listed.size == 46
+  listed = every_plan(3, 5, skippable, 5, 31) else panic("there are as many as on four stations")
+  expect listed.size == 31
   for plan in listed + moves.filter_map(move => move.applied_to(services)) {
     expect plan.all(one => one.stops[2])
   }

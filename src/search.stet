@@ -11,7 +11,7 @@ import ./plan { Plan, Service }
 // The seed is fixed, so that the same input always gives the same plan.
 const seed = 1
 
-// With a capacity or required stops, every plan is tried if there are no more than this.
+// Every plan is tried if there are no more than this.
 const few_plans = 50_000
 
 type Search {
@@ -54,12 +54,9 @@ pub fn improve(take choice: Choice, restarts: Size) -> Choice {
     if found.score.beats(best.score) { best = search.descend(found, every_move) }
   }
 
-  // A small change can send a crowd to another service, so the plan that fits best may have only
-  // bad neighbors, and no descent leads to it. Nor may any lead to the few plans that make the
-  // required stops within the limit.
-  if (search.choice.capacity() is not none or not search.choice.required.is_empty())
-      and every_plan(start.services.size, start.station_count, skippable, start.fleet, few_plans)
-        is some(plans) {
+  // The best plan may have only bad neighbors, so that no descent leads to it.
+  if every_plan(start.services.size, start.station_count, skippable, start.fleet, few_plans)
+      is some(plans) {
     for services in plans {
       invariant has_same_terms(search.choice, old choice)
 
