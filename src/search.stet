@@ -1,6 +1,7 @@
 // Looks for a better plan by iterated local search. It makes moves while they help, then shakes the
 // best plan with a few random moves, and starts again from there. It may pass through plans that
-// break the limit, since the Choice won't adopt those.
+// break the limit, since the Choice won't adopt those. Then it tries every plan if there are few,
+// or else searches some more with a softer limit.
 import random
 import ./choice { Choice, Score, has_same_terms }
 import ./estimate { Estimate }
@@ -23,6 +24,18 @@ type Search {
 // Where the search stands.
 data Position { services: List<Service>, score: Score }
 
+// How a descent treats the limit. A soft one may be broken, and each second beyond it then counts
+// as much as a second of this many riders' time. It leaves crowding to the strict descent that
+// follows.
+type Limit = strict | soft(riders: i128)
+
+fn Limit.prefers(self, one: Score, other: Score) -> Bool {
+  match self {
+    :strict => one.beats(other)
+    :soft(riders) => one.total + riders * one.excess < other.total + riders * other.excess
+  }
+}
+
 pub fn improve(take choice: Choice, restarts: Size) -> Choice {
   require choice.adopted.plan.services.size >= 2
 
@@ -33,8 +46,11 @@ pub fn improve(take choice: Choice, restarts: Size) -> Choice {
   // With no capacity, it spends no time on loads.
   claim before OldModule.segment_loads(_, _, _) { (old choice).capacity() is not none }
 
-  // It restarts as often as it's asked to.
-  claim if succeeds { Search.shake.calls.size == restarts }
+  // It restarts as often as it's asked to, and at most as often again with a softer limit.
+  claim if succeeds {
+    Search.shake.calls.size == restarts + Search.tighten.calls.size
+      and Search.tighten.calls.size <= restarts
+  }
 
   start = copy choice.adopted.plan
   skippable = skippable_stations(start.station_count, choice.required)
@@ -48,7 +64,7 @@ pub fn improve(take choice: Choice, restarts: Size) -> Choice {
   for _ in 0..restarts {
     invariant has_same_terms(search.choice, old choice)
 
-    found = search.descend(search.shake(best, simple), simple)
+    found = search.descend(search.shake(best, simple, simple.size), simple)
 
     // There are many more trades than simple moves, so they're only tried on a new best plan.
     if found.score.beats(best.score) { best = search.descend(found, every_move) }
@@ -62,6 +78,22 @@ pub fn improve(take choice: Choice, restarts: Size) -> Choice {
 
       _ = search.visit(services)
     }
+
+    return take search.choice
+  }
+
+  // These restarts cost more, so they stop in time to keep the run under twice as long.
+  most_estimates = search.scores.size * 5 / 3
+  for _ in 0..restarts {
+    invariant has_same_terms(search.choice, old choice)
+
+    if search.scores.size >= most_estimates { break }
+    shaken = search.shake(best, simple, 2 + simple.size / 5)
+    end = search.descend(search.tighten(shaken, simple), simple)
+
+    // A soft descent may pass the best plan on its way, and not come back to it.
+    found = search.new_plan() else end
+    if found.score.beats(best.score) { best = search.descend(found, every_move) }
   }
 
   take search.choice
@@ -88,7 +120,12 @@ fn Search.step(edit self, from: Position, move: Move) -> Position? {
 }
 
 // Makes each move that helps, in a random order, until none does.
-fn Search.descend(edit self, take position: Position, take moves: List<Move>) -> Position {
+fn Search.descend(
+  edit self,
+  take position: Position,
+  take moves: List<Move>,
+  limit: Limit = :strict,
+) -> Position {
   claim has_same_terms(@choice, old @choice)
   claim before OldModule.segment_loads(_, _, _) { old @choice.capacity() is not none }
 
@@ -100,7 +137,7 @@ fn Search.descend(edit self, take position: Position, take moves: List<Move>) ->
     for move in moves {
       invariant has_same_terms(@choice, old @choice)
 
-      if @step(position, move) is some(next) and next.score.beats(position.score) {
+      if @step(position, move) is some(next) and limit.prefers(next.score, position.score) {
         position = next
       }
     }
@@ -109,12 +146,40 @@ fn Search.descend(edit self, take position: Position, take moves: List<Move>) ->
   }
 }
 
-// Makes some random moves, whether or not they help.
-fn Search.shake(edit self, take position: Position, moves: [Move]) -> Position {
+// Returns the adopted plan, unless that's still the old one.
+fn Search.new_plan(self) -> Position? {
+  if @choice.adopted == @choice.baseline { return none }
+
+  services = @choice.adopted.plan.services
+  Position { services, score: try @scores.get(services) }
+}
+
+// Under a tight limit, a strict descent gives up any saving to get back within it, and so tends to
+// end near the old plan. This descends with a soft limit instead, and hardens that by degrees.
+fn Search.tighten(edit self, take position: Position, moves: [Move]) -> Position {
   claim has_same_terms(@choice, old @choice)
   claim before OldModule.segment_loads(_, _, _) { old @choice.capacity() is not none }
 
-  for _ in 0..@rng.between(2, moves.size) {
+  // In trials, it was best to start at 2 to 16 times the riders of an average journey.
+  all_riders = @choice.corridor.trips.sum(row => row.sum(count => Int(count)))
+  var riders = i128(all_riders.ceil_div(@choice.corridor.size().pow(2))) * (2 << @rng.below(4))
+  for _ in 0..6 {
+    invariant has_same_terms(@choice, old @choice)
+
+    position = @descend(position, moves, :soft(riders))
+    if position.score.excess == 0 { break }
+    riders *= 3
+  }
+
+  position
+}
+
+// Makes from 2 to `most` random moves, whether or not they help.
+fn Search.shake(edit self, take position: Position, moves: [Move], most: Size) -> Position {
+  claim has_same_terms(@choice, old @choice)
+  claim before OldModule.segment_loads(_, _, _) { old @choice.capacity() is not none }
+
+  for _ in 0..@rng.between(2, most) {
     invariant has_same_terms(@choice, old @choice)
 
     move = moves[@rng.below(moves.size)]
