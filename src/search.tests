@@ -438,3 +438,22 @@ test "a corridor with exactly 50,000 plans has them all tried" {
   expect Set.of(OldModule.journey_times.calls.map(call => call.args.services[1].buses)).size
     == 50_000
 }
+
+// A plan's loads take about twice as long as its times, so one in six adds a third to the run.
+fn expect_few_loads() {
+  expect 6 * OldModule.segment_loads.calls.size <= OldModule.journey_times.calls.size
+}
+
+test "on 40 stations, a capacity that no bus comes near asks for few loads" {
+  set_time_limit(120s)
+  weights = List.filled_by(40, station => if station % 4 == 0 { u32(5) } else { 1 })
+  var trips = weights.map(from => weights.map(to => from * to))
+  for station in 0..40 { trips[station][station] = 0 }
+
+  names = List.filled_by(40, station => "S{station}")
+  stations = Stations { names, running: List.filled(39, u32(60)) }
+  corridor = Corridor { stations, trips, dwell: 45, layover: 180 }
+  baseline = old_plan(corridor, 150, List.filled(2, Express { stop_count: 2, buses: 0 }))
+  _ = improve(Choice.new(corridor, baseline, 300, 80), 1)
+  expect_few_loads()
+}
