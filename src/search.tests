@@ -457,3 +457,14 @@ test "on 40 stations, a capacity that no bus comes near asks for few loads" {
   _ = improve(Choice.new(corridor, baseline, 300, 80), 1)
   expect_few_loads()
 }
+
+// The shortest of these corridors has few enough plans to try them all.
+test "a capacity that no bus comes near changes no plan, and asks for few loads" {
+  set_time_limit(120s)
+  corridor = random_corridor(u64(each(0..4)), each(6, 10, 14))
+  limit = each(u32(60), 600)
+  baseline = old_plan(corridor, 12, List.filled(2, Express { stop_count: 2, buses: 3 }))
+  roomy = improve(Choice.new(corridor, baseline, limit, 1_000_000), 10)
+  expect_few_loads()
+  expect roomy.adopted == improve(Choice.new(corridor, baseline, limit), 10).adopted
+}
