@@ -85,15 +85,20 @@ spec fn is_within_limit(before: Times, after: Times, limit: Int) -> Bool {
 pub data Score {
   excess: i128,  // how far journeys go beyond the limit, added up, in milliseconds
 
-  // This is none if there's no capacity, or if the plan breaks a rule on times or stops. That ranks
-  // last, since such a plan can't be adopted however well it fits.
+  // A plan that breaks a rule on times or stops ranks last, however well it fits.
+  is_allowed: Bool = false,
+
+  // Loads are slow to work out, so this is none until it matters. Till then the plan is taken to
+  // fit.
   overfill: Riders? = none,
   total: i128,  // passenger time, in milliseconds
 }
 
 pub fn Score.beats(self, other: Score) -> Bool { @rank() < other.rank() }
 
-fn Score.rank(self) -> (i128, Riders, i128) { (@excess, @overfill else i128.max_value(), @total) }
+fn Score.rank(self) -> (i128, Riders, i128) {
+  (@excess, if @is_allowed { @overfill else 0 } else { i128.max_value() }, @total)
+}
 
 pub fn Choice.new(
   corridor: Corridor,
@@ -139,11 +144,14 @@ pub fn Choice.consider(edit self, take candidate: Estimate) -> Score {
   }
 
   claim before LoadTable.of(corridor, plan) {
-    corridor == old @corridor and plan == old candidate.plan and old @crowding is not none
+    corridor == old @corridor
+      and plan == old candidate.plan
+      and old @crowding is not none
+      and old could_win(self, candidate)
   }
 
   claim if succeeds {
-    if old seems_allowed(self, candidate) {
+    if old (seems_allowed(self, candidate) and could_win(self, candidate)) {
       last Choice.crowding_with returned crowding
         and is_crowding_with(old self, old candidate.plan, crowding)
         and if is_better(old self, old candidate, crowding) {
@@ -168,11 +176,12 @@ pub fn Choice.consider(edit self, take candidate: Estimate) -> Score {
   if by_time.excess != 0 or by_time.total > most_time { return by_time }
   if candidate.plan.skips_any(@required) { return by_time }
 
+  at_best = Score { ..by_time, is_allowed: true }
+  if not @prefers(at_best) { return at_best }
+
   crowding = @crowding_with(candidate.plan)
-  score = Score { ..by_time, overfill: overfill(crowding) }
-  best = Score { excess: 0, overfill: overfill(@crowding), total: @adopted.total(@corridor.trips) }
-  wins_tie = score == best and @adopted.plan.skips_any(@required)
-  if not (score.beats(best) or wins_tie) { return score }
+  score = Score { ..at_best, overfill: overfill(crowding) }
+  if not @prefers(score) { return score }
 
   exact = Comparison.of(@corridor, @baseline.plan, candidate.plan)
   match @settle(candidate, crowding, exact) {
@@ -180,6 +189,25 @@ pub fn Choice.consider(edit self, take candidate: Estimate) -> Score {
     :too_slow => by_time
     :over_limit => Score { ..by_time, excess: 1 }  // It's over by less than a millisecond.
   }
+}
+
+// Says whether a plan with this score is better than the best so far.
+fn Choice.prefers(self, score: Score) -> Bool {
+  best = Score {
+    excess: 0,
+    is_allowed: true,
+    overfill: overfill(@crowding),
+    total: @adopted.total(@corridor.trips),
+  }
+
+  score.beats(best) or (score.rank() == best.rank() and @adopted.plan.skips_any(@required))
+}
+
+// Returns none if there's no capacity.
+pub fn Choice.overfill_of(self, plan: Plan) -> Riders? {
+  require plan.station_count == @corridor.size()
+
+  overfill(@crowding_with(plan))
 }
 
 // Returns the milliseconds that a new plan has to save. If the old plan skips a required stop, it's
@@ -271,6 +299,12 @@ spec fn is_better(choice: Choice, candidate: Estimate, crowding: Crowding?) -> B
   }
 
   wins_on_time(choice, candidate, choice.adopted)
+}
+
+// Only a plan that wins on time can be better than one that fits.
+spec fn could_win(choice: Choice, candidate: Estimate) -> Bool {
+  (choice.crowding is some(current) and current.adopted.overfill(current.capacity) > 0)
+    or wins_on_time(choice, candidate, choice.adopted)
 }
 
 // A tie goes to the rival, unless that skips a required stop.

@@ -166,7 +166,8 @@ test "a plan that only seems to keep the rules gets no credit for fitting" {
   OldModule.rounded = [(0, 3, -6001), (1, 2, 60_000)]
   (gain, loss) = each((-6000, 60_000), (-6001, 60_001))
   OldModule.exact = [(0, 3, gain), (1, 2, loss)]
-  expect choice.consider(Estimate.of(sample(), any_plan())).overfill is none
+  score = choice.consider(Estimate.of(sample(), any_plan()))
+  expect not score.is_allowed and score.overfill is none
   expect choice.adopted == choice.baseline
 }
 

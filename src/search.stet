@@ -19,6 +19,7 @@ type Search {
   choice: Choice,
   scores: Map<List<Service>, Score>,  // of each plan that has been estimated
   rng: random.Rng,
+  is_crowded: Bool,  // whether any plan has been found to be overfull
 }
 
 // Where the search stands.
@@ -56,7 +57,8 @@ pub fn improve(take choice: Choice, restarts: Size) -> Choice {
   skippable = skippable_stations(start.station_count, choice.required)
   simple = simple_moves(start.services.size, skippable, start.fleet)
   every_move = simple + trades(start.services.size, skippable)
-  var search = Search { choice, scores: Map(), rng: random.new(seed) }
+  is_crowded = choice.crowding is some(loads) and loads.baseline.overfill(loads.capacity) > 0
+  var search = Search { choice, scores: Map(), rng: random.new(seed), is_crowded }
   var best = search.visit(with_stops(start.services, search.choice.required))
     else panic("adding stops to a plan and tidying it leaves a plan")
   best = search.descend(search.descend(best, simple), every_move)
@@ -107,16 +109,39 @@ fn Search.visit(edit self, take services: List<Service>) -> Position? {
   tidy = tidied(services)
   if @scores.get(tidy) is some(score) { return Position { services, score } }
 
-  plan = try Plan.checked(tidy, @choice.corridor.size(), @choice.baseline.plan.fleet)
+  plan = try @checked(tidy)
   score = @choice.consider(Estimate.of(@choice.corridor, plan))
-  @scores[tidy] = score
+  @remember(tidy, score)
   Position { services, score }
+}
+
+fn Search.remember(edit self, take services: List<Service>, score: Score) {
+  if score.overfill is some(riders) and riders > 0 { @is_crowded = true }
+  @scores[services] = score
+}
+
+fn Search.checked(self, services: [Service]) -> Plan? {
+  Plan.checked(services, @choice.corridor.size(), @choice.baseline.plan.fleet)
 }
 
 fn Search.step(edit self, from: Position, move: Move) -> Position? {
   claim has_same_terms(@choice, old @choice)
 
   @visit(try move.applied_to(from.services))
+}
+
+// Returns the position with its overfill worked out, if that could change how it ranks.
+fn Search.with_overfill(edit self, take position: Position) -> Position {
+  claim has_same_terms(@choice, old @choice)
+  claim before OldModule.segment_loads(_, _, _) { old @choice.capacity() is not none }
+
+  if @choice.capacity() is none or position.score.overfill is not none { return position }
+  if not position.score.is_allowed { return position }
+
+  plan = @checked(tidied(position.services)) else panic("a position is a plan")
+  position.score.overfill = @choice.overfill_of(plan)
+  @remember(plan.services, position.score)
+  position
 }
 
 // Makes each move that helps, in a random order, until none does.
@@ -132,13 +157,17 @@ fn Search.descend(
   loop {
     invariant has_same_terms(@choice, old @choice)
 
+    position = @with_overfill(position)
     before = position.score
     @rng.shuffle(edit moves)
     for move in moves {
       invariant has_same_terms(@choice, old @choice)
 
-      if @step(position, move) is some(next) and limit.prefers(next.score, position.score) {
-        position = next
+      // Loads are slow, so they're only worked out for a move that would help if the plan fit.
+      // Until some plan is overfull, once for each round of moves is enough.
+      if @step(position, move) is some(hopeful) and limit.prefers(hopeful.score, position.score) {
+        next = if @is_crowded { @with_overfill(hopeful) } else { hopeful }
+        if limit.prefers(next.score, position.score) { position = next }
       }
     }
 
