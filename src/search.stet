@@ -20,21 +20,27 @@ type Search {
   scores: Map<List<Service>, Score>,  // of each plan that has been estimated
   rng: random.Rng,
   is_crowded: Bool,  // whether any plan has been found to be overfull
+  effort: Int = 0,   // roughly the work so far, where estimating one plan's times is 1
 }
 
 // Where the search stands.
 data Position { services: List<Service>, score: Score }
 
-// How a descent treats the limit. A soft one may be broken, and each second beyond it then counts
-// as much as a second of this many riders' time. It leaves crowding to the strict descent that
-// follows.
-type Limit = strict | soft(riders: i128)
+// How a descent treats the limit and the capacity. Soft ones may be broken, at a price.
+type Rules = strict | soft(Prices)
 
-fn Limit.prefers(self, one: Score, other: Score) -> Bool {
+// What a millisecond of excess and a rider of overfill each count as, in passenger time.
+data Prices { excess: F64, overfill: F64 }
+
+fn Rules.prefers(self, one: Score, other: Score) -> Bool {
   match self {
     :strict => one.beats(other)
-    :soft(riders) => one.total + riders * one.excess < other.total + riders * other.excess
+    :soft(prices) => prices.cost(one) < prices.cost(other)
   }
+}
+
+fn Prices.cost(self, score: Score) -> F64 {
+  F64(score.total) + @excess * F64(score.excess) + @overfill * F64(score.overfill else 0)
 }
 
 pub fn improve(take choice: Choice, restarts: Size) -> Choice {
@@ -85,11 +91,11 @@ pub fn improve(take choice: Choice, restarts: Size) -> Choice {
   }
 
   // These restarts cost more, so they stop in time to keep the run under twice as long.
-  most_estimates = search.scores.size * 5 / 3
+  most_effort = search.effort * 5 / 3
   for _ in 0..restarts {
     invariant has_same_terms(search.choice, old choice)
 
-    if search.scores.size >= most_estimates { break }
+    if search.effort >= most_effort { break }
     shaken = search.shake(best, simple, 2 + simple.size / 5)
     end = search.descend(search.tighten(shaken, simple), simple)
 
@@ -117,6 +123,7 @@ fn Search.visit(edit self, take services: List<Service>) -> Position? {
 
 fn Search.remember(edit self, take services: List<Service>, score: Score) {
   if score.overfill is some(riders) and riders > 0 { @is_crowded = true }
+  @effort += if score.overfill is none { 1 } else { 3 }
   @scores[services] = score
 }
 
@@ -131,12 +138,12 @@ fn Search.step(edit self, from: Position, move: Move) -> Position? {
 }
 
 // Returns the position with its overfill worked out, if that could change how it ranks.
-fn Search.with_overfill(edit self, take position: Position) -> Position {
+fn Search.with_overfill(edit self, take position: Position, rules: Rules) -> Position {
   claim has_same_terms(@choice, old @choice)
   claim before OldModule.segment_loads(_, _, _) { old @choice.capacity() is not none }
 
   if @choice.capacity() is none or position.score.overfill is not none { return position }
-  if not position.score.is_allowed { return position }
+  if rules is :strict and not position.score.is_allowed { return position }
 
   plan = @checked(tidied(position.services)) else panic("a position is a plan")
   position.score.overfill = @choice.overfill_of(plan)
@@ -149,7 +156,7 @@ fn Search.descend(
   edit self,
   take position: Position,
   take moves: List<Move>,
-  limit: Limit = :strict,
+  rules: Rules = :strict,
 ) -> Position {
   claim has_same_terms(@choice, old @choice)
   claim before OldModule.segment_loads(_, _, _) { old @choice.capacity() is not none }
@@ -157,7 +164,7 @@ fn Search.descend(
   loop {
     invariant has_same_terms(@choice, old @choice)
 
-    position = @with_overfill(position)
+    position = @with_overfill(position, rules)
     before = position.score
     @rng.shuffle(edit moves)
     for move in moves {
@@ -165,9 +172,9 @@ fn Search.descend(
 
       // Loads are slow, so they're only worked out for a move that would help if the plan fit.
       // Until some plan is overfull, once for each round of moves is enough.
-      if @step(position, move) is some(hopeful) and limit.prefers(hopeful.score, position.score) {
-        next = if @is_crowded { @with_overfill(hopeful) } else { hopeful }
-        if limit.prefers(next.score, position.score) { position = next }
+      if @step(position, move) is some(hopeful) and rules.prefers(hopeful.score, position.score) {
+        next = if @is_crowded { @with_overfill(hopeful, rules) } else { hopeful }
+        if rules.prefers(next.score, position.score) { position = next }
       }
     }
 
@@ -184,20 +191,24 @@ fn Search.new_plan(self) -> Position? {
 }
 
 // Under a tight limit, a strict descent gives up any saving to get back within it, and so tends to
-// end near the old plan. This descends with a soft limit instead, and hardens that by degrees.
+// end near the old plan. This descends with soft rules instead, and hardens them by degrees.
 fn Search.tighten(edit self, take position: Position, moves: [Move]) -> Position {
   claim has_same_terms(@choice, old @choice)
   claim before OldModule.segment_loads(_, _, _) { old @choice.capacity() is not none }
 
-  // In trials, it was best to start at 2 to 16 times the riders of an average journey.
-  all_riders = @choice.corridor.trips.sum(row => row.sum(count => Int(count)))
-  var riders = i128(all_riders.ceil_div(@choice.corridor.size().pow(2))) * (2 << @rng.below(4))
+  // These did best in trials. At first, a second of excess costs a second for the riders of 2 to 16
+  // average journeys, and a busload of overfill costs every rider 10 to 80 seconds.
+  riders = F64(@choice.corridor.trips.sum(row => row.sum(count => Int(count))))
+  excess = riders / F64(@choice.corridor.size().pow(2))
+  overfill = @choice.capacity().map(busload => 5000.0 * riders / F64(busload)) else 0.0
+  var hardness = F64(2 << @rng.below(4))
   for _ in 0..6 {
     invariant has_same_terms(@choice, old @choice)
 
-    position = @descend(position, moves, :soft(riders))
+    prices = Prices { excess: hardness * excess, overfill: hardness * overfill }
+    position = @descend(position, moves, :soft(prices))
     if position.score.excess == 0 { break }
-    riders *= 3
+    hardness *= 3.0
   }
 
   position

@@ -31,6 +31,11 @@ for capacity in 1 9223372036854775807; do
   grep -Eq '^This plan is overfull: its fullest bus carries [0-9]{20}' out
 done
 
+# Nor when such loads are weighed against time, which takes too many plans to try them all.
+"$PROGRAM" far.csv most.csv --fleet 3 --express 2:1 --express 6:1 --restarts 5 \
+  --limit 0 --dwell $most --layover $most --capacity 1 > out
+grep -q '^This plan is overfull' out
+
 code=0
 plan lost.csv --fleet 9 --express 2:4 --limit 0 2> err || code=$?
 test "$code" = 2
