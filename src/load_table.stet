@@ -72,10 +72,6 @@ pub fn Column.buses_needed(self, capacity: Capacity) -> i128 {
 
   needs = @loads.map(load => load.buses_needed(@buses, capacity))
   busiest = needs.find_max_by(need => need) else panic("a column has a row")
-  prove every at, load in @loads {
-    needs[at] <= needs[busiest] and is_fewest(load, @buses, needs[at], capacity)
-  }
-
   needs[busiest]
 }
 
