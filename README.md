@@ -25,11 +25,16 @@ Then come both plans' stopping patterns and buses, their loads on each segment i
 | `--stop STATION` | A station where every express of a new plan has to stop, as described below. It can be repeated. |
 | `--dwell SECONDS` | What a stop on the way adds to a ride. The default is 45. |
 | `--layover SECONDS` | How long a bus stands at each terminal. The default is 180. |
-| `--restarts N` | How many times the search shakes its best plan and tries again. The default is 100. |
+| `--restarts N` | How many times the search shakes its best plan and tries again, before it goes on as described below. The default is 100. |
 
 In both files, a row is one line. A quoted cell that runs past its line's end is bad input, in any column or heading. That goes for a ditto mark (`"`) too, unless it's quoted as a spreadsheet would save it (`""""`).
 
-The example takes about 5 seconds, 23 stations with two expresses about 20, and 40 stations with three about 3 minutes. Fewer restarts are quicker. The exit code is 0 with a report, 2 for bad input, 1 if the Python's answer fails a check, 3 if the output couldn't be written, 141 if its reader stopped early, as `head` does, and 101 if the Python crashes or gives a number that's out of range.
+The example takes about 5 seconds, and 40 stations with two expresses about 2 minutes. Fewer restarts are quicker. The exit code is 0 with a report, 2 for bad input, 1 if the Python's answer fails a check, 3 if the output couldn't be written, 141 if its reader stopped early, as `head` does, and 101 if the Python crashes or gives a number that's out of range.
+
+## The search
+After its restarts, the search tries every plan if the corridor has no more than 50,000, and so finds the best. That takes up to about 20 seconds on a short corridor, however few the restarts.
+
+On a larger one, it restarts up to as often again, for about two thirds of the work so far. This time it may go beyond the limit or the capacity at a rising price, which finds good plans that a tight limit hides. Only a plan that keeps the rules is adopted. It may still miss the best one, and more restarts make that less likely.
 
 ## Fitting on the buses
 With `--capacity`, crowding is judged by the "per bus" figures, in whole riders, as the load tables print them. Every load is rounded to the nearest rider, and an exact half goes up. A plan's overfill is how far its fullest bus is above the capacity, or 0 if it fits. A new plan still has to save time within the limit. Among such plans and the old one, the least overfill wins, and then the least total time. **Times still don't count waiting for a bus with room.**
@@ -42,7 +47,7 @@ The example's old plan has 62 riders on its fullest bus. With `--capacity 48`, t
 
 If no plan that fits is found, the third line says that the plan is overfull, and the exit code is still 0. After the stopping patterns, the table `Fullest buses` gives each service's fullest segment, and as `Needed`, the fewest buses on which it would fit, if it kept its stops and its exact riders an hour on every segment. That's 0 just for a service that carries nobody. There and in the load tables, a per bus figure above the capacity has a star, as in `*62`.
 
-A capacity makes the search up to about a third slower. If the corridor has no more than 50,000 plans, it also tries them all, which adds up to about 20 seconds, however few the restarts. On a larger one it may miss a plan that fits.
+A capacity that no bus comes near makes the search up to about a third slower. One that most plans exceed can make it several times as slow, since most plans' loads are then needed. With more than 50,000 plans, it may miss one that fits.
 
 ## Required stops
 With `--stop`, each express that has buses in a new plan stops at every station named, even if skipping one would be faster or fit better. An express that then stops everywhere is merged into the local. Names are matched as in the trips file, and one that isn't a station is bad input. With `--stop Virrey --stop "Calle 100"`, the example's report begins:
@@ -53,7 +58,7 @@ With `--stop`, each express that has buses in a new plan stops at every station 
 
 The old plan is worked out as without `--stop`. If it skips a named station, a new plan needn't save time. But it still has to keep the limit, and may be neither slower in total nor more overfull than the old one. **If no such plan is found, the old plan stays, and still skips the stations that are marked.** The exit code is 0 then too. That happens on the example with `--stop Prado`.
 
-As with a capacity, every plan that makes the stops is tried if there are no more than 50,000. On 40 stations, with most of them named, that takes about 45 seconds. If there are more, the search may miss one.
+Every plan that makes the stops is tried if there are no more than 50,000. On 40 stations, with most of them named, that takes about a minute. If there are more, the search may miss one.
 
 ## The estimator
 A service's frequency is its buses divided by its round trip, so skipping stops also brings its buses round more often. Riders take the first bus among the services worth taking, and wait half the gap between those buses. Nobody changes buses or waits for a bus with room. **Without `--capacity`, crowding isn't counted at all, so read the "per bus" columns before using a plan.**
@@ -83,7 +88,7 @@ These hold for the run as a whole.
 - Each figure in those tables, an hour or per bus, is the old module's exact load, rounded to the nearest rider, with halves up.
 - With a capacity, those tables are made from the very figures that the plan was chosen by. The line on whether it fits is made from the adopted plan's, and says that it fits just when none of them is above `--capacity`.
 - The buses that are worked out for `Needed` are enough for each of the service's exact loads, and no fewer would be.
-- The search shakes a plan exactly `--restarts` times.
+- The search shakes a plan `--restarts` times, and at most as often again to search beyond the limit at a price.
 - The report is made from the plan that the search returned, and a run that succeeds prints all of it.
 - With a new plan, each journey whose time changed is passed once to the table of losses or of gains, whichever fits, with its riders and both times. No other journey is.
 
@@ -103,10 +108,12 @@ The run ends with no report if one of these fails. It's proved that no old plan 
 
 ## What's only tested
 - The Python. Times, each service's share of the riders and its buses an hour are compared with a slow model in exact fractions, ties included. The old rule's ranking is tried on random trips, and the conversion to milliseconds on examples. On 80 close calls, and in the scripts below, that model also confirms that the printed plan keeps the limit and saves time.
-- Reading the command line and the files, with each separator, and with quotes, spaces and extra columns.
+- Reading the command line and the files, with each separator, and with quotes, spaces and extra columns. With stray quotes in any column or heading, every line is read as a row, or the file is refused.
 - The report's text: its patterns, loads, riders per bus, stars, fullest buses, required stops, journeys and totals, and that the line on whether the plan fits is in it. Scripts read the whole report back and check it against the old module, on 62 short corridors and one of 40 stations. All but two of them are run with a capacity, with required stops and with neither.
-- That the printed loads are the slow model's, exactly. That's tried on all of those reports, on 40 with a load that ends in a half, and on 20 with huge numbers.
+- That the printed loads are the slow model's, exactly. That's tried on all of those reports, on 40 with a load that ends in a half, and on 20 with huge numbers. In each report with a capacity, that model's riders also fit on the printed `Needed` buses, and not on one fewer.
 - That a new plan merges services with the same stops, and that the same input gives the same plan.
 - How good the search is. It finds the best of all plans on the tests' corridors of seven stations with one express, of six with two, and of five with three. On those of eleven, no change of one stop or one bus improves its plan. It may miss the best on others.
+- How good it is under a tight limit. On the example, no limit from 20 to 60 saves over half an hour less than a tighter one. The same goes for eight limits on each of twelve other corridors. That takes minutes, so it's in slow/looser_limits.py, which `stet test` doesn't run.
+- That with a capacity that no bus comes near, loads are worked out for at most one plan in six.
 - How good it is with a capacity. It finds the best of all plans on the tests' corridors of four stations, and on those of eleven, no change of one stop or one bus improves its plan. On the example, `--capacity 48` finds a plan that fits within half a minute.
 - How good it is with required stops. It finds the best of all plans on the tests' corridors of six stations, with a capacity and without, and on those of eleven, no change of one stop or one bus improves its plan.

@@ -1,4 +1,5 @@
 # Reviews
+The bugs below have since been fixed. NOTES.md has the owner's answers.
 
 ## 2027-01-07, at ae4315f
 Two bugs were found. Neither breaks a rule of SPEC.md.
