@@ -1,110 +1,124 @@
 // These tests run the real main, and the real Python, on a simulated machine.
-import server/scenarios { CommandResult, run_command, write_file }
+import server/scenarios { CommandResult, run_command }
 import ./old_module { OldModule, PlanLoads }
 import ./samples { nat }
 
-const stations_csv = "station,seconds\nHéroes,\nVirrey,100\nPrado,100\nAlcalá,100\n"
-const trips_csv = "from,to,trips\nHéroes,Alcalá,900\nAlcalá,Héroes,300\nVirrey,Prado,36\n"
-const files = "stations.csv trips.csv --dwell 50 --layover 100"
+// The text of a planner's two files.
+data Sample { stations: Text, trips: Text }
 
-fn with_tool(scene: fn()) {
+// Runs the scene on a machine that has the command, stations.csv and trips.csv.
+fn with_files(sample: Sample, scene: fn()) {
   scenarios.run(
     main,
     autostart: false,
-    files: [("stations.csv", stations_csv), ("trips.csv", trips_csv)],
+    files: [("stations.csv", sample.stations), ("trips.csv", sample.trips)],
     scene,
   )
+}
+
+fn run_with(options: Str) -> CommandResult { run_command("stations.csv trips.csv {options}") }
+
+fn expect_report(sample: Sample, options: Str, stdout: Str) {
+  with_files(sample, () => { expect run_with(options) == CommandResult { stdout } })
 }
 
 fn refusal(message: Str) -> CommandResult {
   CommandResult { exit_code: 2, stderr: "express-stops: {message}\n" }
 }
 
+const through_riders = Sample {
+  stations: "station,seconds\nHéroes,\nVirrey,100\nPrado,100\nAlcalá,100\n",
+  trips: "from,to,trips\nHéroes,Alcalá,900\nAlcalá,Héroes,300\nVirrey,Prado,36\n",
+}
+
+// With these, a local's round trip there takes 1,000 s, and a nonstop bus's takes 800 s.
+const round_times = "--dwell 50 --layover 100"
+
 test "the old plan stays if every change would break the limit" with scenarios {
-  with_tool(() => {
-    expect run_command("{files} --fleet 13 --express 2:8 --limit 0") == CommandResult {
-      stdout: """
-        The old plan stays: no plan was found that saves time within the limit.
-        An hour's riders spend 118.7 hours waiting and riding.
+  expect_report(
+    through_riders,
+    "{round_times} --fleet 13 --express 2:8 --limit 0",
+    """
+      The old plan stays: no plan was found that saves time within the limit.
+      An hour's riders spend 118.7 hours waiting and riding.
 
-        Stopping patterns
-                Old local  Old express 1
-        Buses           5              8
-        Héroes       stop           stop
-        Virrey       stop              -
-        Prado        stop              -
-        Alcalá       stop           stop
+      Stopping patterns
+              Old local  Old express 1
+      Buses           5              8
+      Héroes       stop           stop
+      Virrey       stop              -
+      Prado        stop              -
+      Alcalá       stop           stop
 
-        Old plan's segment loads, in riders an hour
-        Segment          local  per bus  express 1  per bus
-        Héroes > Virrey      0        0        900       25
-        Virrey > Prado      36        2        900       25
-        Prado > Alcalá       0        0        900       25
-        Alcalá > Prado       0        0        300        8
-        Prado > Virrey       0        0        300        8
-        Virrey > Héroes      0        0        300        8
+      Old plan's segment loads, in riders an hour
+      Segment          local  per bus  express 1  per bus
+      Héroes > Virrey      0        0        900       25
+      Virrey > Prado      36        2        900       25
+      Prado > Alcalá       0        0        900       25
+      Alcalá > Prado       0        0        300        8
+      Prado > Virrey       0        0        300        8
+      Virrey > Héroes      0        0        300        8
 
-        """,
-    }
-  })
+      """,
+  )
 }
 
 // With four buses, the local's wait is 125 s, up from 100 s. With nine, the express's is 44.4 s,
 // down from 50 s. Taking another bus from the local would cost its riders 67 s in all.
 test "a new plan is printed with its loads, and the journeys that gain or lose" with scenarios {
-  with_tool(() => {
-    expect run_command("{files} --fleet 13 --express 2:8 --limit 30") == CommandResult {
-      stdout: """
-        A new plan is adopted. It saves an hour's riders 1.6 hours (1.4%).
-        They spend 117.1 hours waiting and riding, against 118.7 before.
+  expect_report(
+    through_riders,
+    "{round_times} --fleet 13 --express 2:8 --limit 30",
+    """
+      A new plan is adopted. It saves an hour's riders 1.6 hours (1.4%).
+      They spend 117.1 hours waiting and riding, against 118.7 before.
 
-        Stopping patterns
-                Old local  Old express 1  New local  New express 1
-        Buses           5              8          4              9
-        Héroes       stop           stop       stop           stop
-        Virrey       stop              -       stop              -
-        Prado        stop              -       stop              -
-        Alcalá       stop           stop       stop           stop
+      Stopping patterns
+              Old local  Old express 1  New local  New express 1
+      Buses           5              8          4              9
+      Héroes       stop           stop       stop           stop
+      Virrey       stop              -       stop              -
+      Prado        stop              -       stop              -
+      Alcalá       stop           stop       stop           stop
 
-        Old plan's segment loads, in riders an hour
-        Segment          local  per bus  express 1  per bus
-        Héroes > Virrey      0        0        900       25
-        Virrey > Prado      36        2        900       25
-        Prado > Alcalá       0        0        900       25
-        Alcalá > Prado       0        0        300        8
-        Prado > Virrey       0        0        300        8
-        Virrey > Héroes      0        0        300        8
+      Old plan's segment loads, in riders an hour
+      Segment          local  per bus  express 1  per bus
+      Héroes > Virrey      0        0        900       25
+      Virrey > Prado      36        2        900       25
+      Prado > Alcalá       0        0        900       25
+      Alcalá > Prado       0        0        300        8
+      Prado > Virrey       0        0        300        8
+      Virrey > Héroes      0        0        300        8
 
-        New plan's segment loads, in riders an hour
-        Segment          local  per bus  express 1  per bus
-        Héroes > Virrey      0        0        900       22
-        Virrey > Prado      36        3        900       22
-        Prado > Alcalá       0        0        900       22
-        Alcalá > Prado       0        0        300        7
-        Prado > Virrey       0        0        300        7
-        Virrey > Héroes      0        0        300        7
+      New plan's segment loads, in riders an hour
+      Segment          local  per bus  express 1  per bus
+      Héroes > Virrey      0        0        900       22
+      Virrey > Prado      36        3        900       22
+      Prado > Alcalá       0        0        900       22
+      Alcalá > Prado       0        0        300        7
+      Prado > Virrey       0        0        300        7
+      Virrey > Héroes      0        0        300        7
 
-        Journeys that lose, in seconds (36 riders an hour)
-        From    To      Riders    Old    New  Change
-        Héroes  Virrey       0  200.0  225.0   +25.0
-        Héroes  Prado        0  350.0  375.0   +25.0
-        Virrey  Héroes       0  200.0  225.0   +25.0
-        Virrey  Prado       36  200.0  225.0   +25.0
-        Virrey  Alcalá       0  350.0  375.0   +25.0
-        Prado   Héroes       0  350.0  375.0   +25.0
-        Prado   Virrey       0  200.0  225.0   +25.0
-        Prado   Alcalá       0  200.0  225.0   +25.0
-        Alcalá  Virrey       0  350.0  375.0   +25.0
-        Alcalá  Prado        0  200.0  225.0   +25.0
+      Journeys that lose, in seconds (36 riders an hour)
+      From    To      Riders    Old    New  Change
+      Héroes  Virrey       0  200.0  225.0   +25.0
+      Héroes  Prado        0  350.0  375.0   +25.0
+      Virrey  Héroes       0  200.0  225.0   +25.0
+      Virrey  Prado       36  200.0  225.0   +25.0
+      Virrey  Alcalá       0  350.0  375.0   +25.0
+      Prado   Héroes       0  350.0  375.0   +25.0
+      Prado   Virrey       0  200.0  225.0   +25.0
+      Prado   Alcalá       0  200.0  225.0   +25.0
+      Alcalá  Virrey       0  350.0  375.0   +25.0
+      Alcalá  Prado        0  200.0  225.0   +25.0
 
-        Journeys that gain, in seconds (1,200 riders an hour)
-        From    To      Riders    Old    New  Change
-        Héroes  Alcalá     900  350.0  344.4    -5.6
-        Alcalá  Héroes     300  350.0  344.4    -5.6
+      Journeys that gain, in seconds (1,200 riders an hour)
+      From    To      Riders    Old    New  Change
+      Héroes  Alcalá     900  350.0  344.4    -5.6
+      Alcalá  Héroes     300  350.0  344.4    -5.6
 
-        """,
-    }
-  })
+      """,
+  )
 }
 
 // Moving a bus to the express costs the local's riders just what it saves the express's in the
@@ -112,28 +126,29 @@ test "a new plan is printed with its loads, and the journeys that gain or lose" 
 // save.
 test "a plan that only saves time after rounding isn't adopted" with scenarios {
   (local, express, short_trips, long_trips) = each((2, 11, 10, 825), (3, 19, 20, 1583))
-  with_tool(() => {
-    rows = "Virrey,Prado,{short_trips}\nHéroes,Alcalá,{long_trips}\n"
-    write_file("trips.csv", "from,to,trips\n{rows}")
-    outcome = run_command("{files} --fleet {local + express} --express 2:{express} --limit 600")
+  trips = "from,to,trips\nVirrey,Prado,{short_trips}\nHéroes,Alcalá,{long_trips}\n"
+  with_files(Sample { ..through_riders, trips }, () => {
+    outcome = run_with("{round_times} --fleet {local + express} --express 2:{express} --limit 600")
     expect outcome.stdout.starts_with("The old plan stays")
   })
 }
 
 // The local's wait is 648 s divided by its buses. From 37 buses to 35, it grows by 1.0008 s.
 test "a plan that's only within the limit after rounding gives way to one that is" with scenarios {
-  with_tool(() => {
-    write_file("stations.csv", "station,seconds\nA,\nB,118\nC,116\nD,144\n")
-    write_file("trips.csv", "from,to,trips\nA,D,900\n")
-    printed = run_command("stations.csv trips.csv --fleet 47 --express 2:10 --limit 1").stdout
+  sample = Sample {
+    stations: "station,seconds\nA,\nB,118\nC,116\nD,144\n",
+    trips: "from,to,trips\nA,D,900\n",
+  }
+
+  with_files(sample, () => {
+    printed = run_with("--fleet 47 --express 2:10 --limit 1").stdout
     expect printed.lines().any(line => line.words().list() == ["Buses", "37", "10", "36", "11"])
   })
 }
 
 test "a withdrawn express has no stops and no loads" with scenarios {
-  with_tool(() => {
-    write_file("trips.csv", "from,to,trips\nVirrey,Prado,36\n")
-    printed = run_command("{files} --fleet 10 --express 2:5 --limit 600").stdout
+  with_files(Sample { ..through_riders, trips: "from,to,trips\nVirrey,Prado,36\n" }, () => {
+    printed = run_with("{round_times} --fleet 10 --express 2:5 --limit 600").stdout
     expect printed.contains("\nBuses           5              5         10              0\n")
     expect printed.contains("\nHéroes       stop           stop       stop              -\n")
     expect printed.contains("\nSegment          local  per bus\n")
@@ -143,32 +158,35 @@ test "a withdrawn express has no stops and no loads" with scenarios {
 // There are too many plans to try them all, and no one move from the old plan helps, so only a
 // restart finds the better plan.
 test "--restarts decides whether the search looks past the nearest plans" with scenarios {
-  with_tool(() => {
-    rows = List.filled_by(15, at => "S{at + 1},100\n").join("")
-    write_file("stations.csv", "station,seconds\nS0,\n{rows}")
-    write_file("trips.csv", "from,to,trips\nS0,S15,30\nS14,S15,900\n")
-    command = "{files} --fleet 10 --express 2:0 --limit 60"
-    expect run_command("{command} --restarts 0").stdout.starts_with("The old plan stays")
+  rows = List.filled_by(15, at => "S{at + 1},100\n").join("")
+  sample = Sample {
+    stations: "station,seconds\nS0,\n{rows}",
+    trips: "from,to,trips\nS0,S15,30\nS14,S15,900\n",
+  }
+
+  with_files(sample, () => {
+    options = "{round_times} --fleet 10 --express 2:0 --limit 60"
+    expect run_with("{options} --restarts 0").stdout.starts_with("The old plan stays")
     for restarts in ["--restarts 20", ""] {
-      printed = run_command("{command} {restarts}").stdout
+      printed = run_with("{options} {restarts}").stdout
       expect printed.contains("\nBuses         10              0          8              2\n")
     }
   })
 }
 
 test "expresses that don't fit the fleet or the corridor are refused" with scenarios {
-  with_tool(() => {
-    expect run_command("{files} --fleet 9 --express 2:4 --express 3:5 --limit 0")
+  with_files(through_riders, () => {
+    expect run_with("{round_times} --fleet 9 --express 2:4 --express 3:5 --limit 0")
       == refusal("the expresses leave no bus for the local (see --help)")
     for stops in [1, 5] {
-      expect run_command("{files} --fleet 9 --express {stops}:4 --limit 0")
+      expect run_with("{round_times} --fleet 9 --express {stops}:4 --limit 0")
         == refusal("--express {stops}:4: an express has from 2 to 4 stops, with the terminals")
     }
   })
 }
 
 test "a missing or malformed option is refused" with scenarios {
-  with_tool(() => {
+  with_files(through_riders, () => {
     for (options, name) in [
       ("--express 2:4 --limit 0", "--fleet"),
       ("--fleet 9 --limit 0", "--express"),
@@ -177,14 +195,14 @@ test "a missing or malformed option is refused" with scenarios {
       ("--fleet 9 --express 2:4", "--limit"),
       ("--fleet 9 --express 2:4 --limit -1", "--limit"),
     ] {
-      outcome = run_command("{files} {options}")
+      outcome = run_with("{round_times} {options}")
       expect outcome.exit_code == 2 and outcome.stdout == "" and outcome.stderr.contains(name)
     }
   })
 }
 
 test "the defaults are the README's" with scenarios {
-  with_tool(() => {
+  with_files(through_riders, () => {
     help = run_command("--help").stdout.lines()
     for (option, value) in [("--dwell", 45), ("--layover", 180), ("--restarts", 100)] {
       expect help.any(line => line.contains(option) and line.ends_with("({value} by default)"))
@@ -192,50 +210,49 @@ test "the defaults are the README's" with scenarios {
   })
 }
 
-test "a problem in a file is reported with the file's name" with scenarios {
-  with_tool(() => {
-    options = "--fleet 9 --express 2:4 --limit 0"
-    expect run_command("stations.csv lost.csv {options}")
+test "a missing file is refused by name" with scenarios {
+  with_files(through_riders, () => {
+    expect run_command("stations.csv lost.csv --fleet 9 --express 2:4 --limit 0")
       == refusal("lost.csv: no such file or folder")
-    write_file("trips.csv", "from,to,trips\nPrado,Suba,1\n")
-    expect run_command("{files} {options}")
-      == refusal("trips.csv: line 2: there is no station named \"Suba\"")
-    write_file("stations.csv", "station,seconds\nPrado,\nPrado,5\n")
-    expect run_command("{files} {options}")
-      == refusal("stations.csv: line 3: Prado is listed twice")
   })
 }
 
-test "each mistake in a file is explained" with scenarios {
-  (file, text, message) = each(
-    ("stations.csv", "A,\n", "line 2: a corridor needs at least two stations"),
-    ("stations.csv", "A,\n,5\n", "line 3: the station has no name"),
+test "each mistake in the stations file is explained, with the file's name" with scenarios {
+  (rows, message) = each(
+    ("A,\n", "line 2: a corridor needs at least two stations"),
+    ("A,\n,5\n", "line 3: the station has no name"),
+    ("Prado,\nPrado,5\n", "line 3: Prado is listed twice"),
+    ("A,5\n", "line 2: no station comes before the first, so its seconds must be empty or 0"),
+    ("A,\nB,0\n", "line 3: the seconds from the station before must be at least 1"),
+  )
+
+  with_files(Sample { ..through_riders, stations: "station,seconds\n{rows}" }, () => {
+    expect run_with("{round_times} --fleet 9 --express 2:4 --limit 0")
+      == refusal("stations.csv: {message}")
+  })
+}
+
+test "each mistake in the trips file is explained, with the file's name" with scenarios {
+  (rows, message) = each(
+    ("Prado,Suba,1\n", "line 2: there is no station named \"Suba\""),
     (
-      "stations.csv",
-      "A,5\n",
-      "line 2: no station comes before the first, so its seconds must be empty or 0",
-    ),
-    ("stations.csv", "A,\nB,0\n", "line 3: the seconds from the station before must be at least 1"),
-    (
-      "trips.csv",
       "Prado,Virrey,1\nPrado,Virrey,2\n",
       "line 3: trips from this station to that one are already counted",
     ),
-    ("trips.csv", "Prado,Prado,1\n", "line 2: a trip can't end at the station where it starts"),
-    ("trips.csv", "", "line 1: the file has no trip counts"),
+    ("Prado,Prado,1\n", "line 2: a trip can't end at the station where it starts"),
+    ("", "line 1: the file has no trip counts"),
   )
 
-  with_tool(() => {
-    header = if file == "trips.csv" { "from,to,trips" } else { "station,seconds" }
-    write_file(file, "{header}\n{text}")
-    expect run_command("{files} --fleet 9 --express 2:4 --limit 0") == refusal("{file}: {message}")
+  with_files(Sample { ..through_riders, trips: "from,to,trips\n{rows}" }, () => {
+    expect run_with("{round_times} --fleet 9 --express 2:4 --limit 0")
+      == refusal("trips.csv: {message}")
   })
 }
 
 test "a wrong answer from the old module ends the run with no report" with scenarios {
-  with_tool(() => {
+  with_files(through_riders, () => {
     OldModule.journey_times.answer_next([])
-    expect run_command("{files} --fleet 9 --express 2:4 --limit 0") == CommandResult {
+    expect run_with("{round_times} --fleet 9 --express 2:4 --limit 0") == CommandResult {
       exit_code: 1,
       stderr: "express-stops: the old module didn't give one time for each journey\n",
     }
@@ -243,16 +260,14 @@ test "a wrong answer from the old module ends the run with no report" with scena
 }
 
 test "wrong loads end the run with no report, though the plan is chosen" with scenarios {
-  with_tool(() => {
+  with_files(through_riders, () => {
     OldModule.segment_loads.answer_next(PlanLoads { parts: nat(1), services: [] })
-    expect run_command("{files} --fleet 9 --express 2:4 --limit 0") == CommandResult {
+    expect run_with("{round_times} --fleet 9 --express 2:4 --limit 0") == CommandResult {
       exit_code: 1,
       stderr: "express-stops: the old module's loads don't add up to the trips\n",
     }
   })
 }
-
-data Sample { stations: Text, trips: Text }
 
 const outbound_peak = Sample {
   stations: "station,seconds\nNorte,\nPrado,120\nVirrey,120\nCentro,120\n",
@@ -280,20 +295,12 @@ const inbound_peak = Sample {
     """,
 }
 
-fn expect_report(sample: Sample, options: Str, stdout: Str) {
-  with_tool(() => {
-    write_file("stations.csv", sample.stations)
-    write_file("trips.csv", sample.trips)
-    expect run_command("stations.csv trips.csv {options}") == CommandResult { stdout }
-  })
-}
-
 test "a capacity is a whole number from 1 up" with scenarios {
-  with_tool(() => {
-    command = "{files} --fleet 9 --express 2:4 --limit 0 --capacity"
-    expect run_command("{command} 1").exit_code == 0
+  with_files(through_riders, () => {
+    options = "{round_times} --fleet 9 --express 2:4 --limit 0 --capacity"
+    expect run_with("{options} 1").exit_code == 0
     for capacity in ["0", "-1", "1.5", "many", ""] {
-      outcome = run_command("{command}={capacity}")
+      outcome = run_with("{options}={capacity}")
       expect outcome.exit_code == 2
         and outcome.stdout == ""
         and outcome.stderr.contains("--capacity")
@@ -302,7 +309,7 @@ test "a capacity is a whole number from 1 up" with scenarios {
 }
 
 test "the help shows the capacity, and what it leaves out" with scenarios {
-  with_tool(() => {
+  with_files(through_riders, () => {
     help = run_command("--help").stdout
     expect help.contains("--capacity RIDERS") and help.contains("waiting for a bus with room")
   })
@@ -691,24 +698,24 @@ test "if no plan fits, the least overfull is adopted" with scenarios {
 }
 
 test "the help shows --stop" with scenarios {
-  with_tool(() => {
+  with_files(through_riders, () => {
     help = run_command("--help").stdout.lines()
     expect help.any(line => line.contains("--stop STATION") and line.contains("can be repeated"))
   })
 }
 
 test "a stop that isn't a station is refused by name" with scenarios {
-  with_tool(() => {
+  with_files(through_riders, () => {
     for name in ["Alcala", "prado", "Prado,Virrey", ""] {
-      expect run_command("{files} --fleet 9 --express 2:4 --limit 0 --stop Prado --stop={name}")
+      expect run_with("{round_times} --fleet 9 --express 2:4 --limit 0 --stop Prado --stop={name}")
         == refusal("--stop: there is no station named \"{name}\"")
     }
   })
 }
 
 test "an old plan that skips a required stop stays if stopping costs time" with scenarios {
-  with_tool(() => {
-    outcome = run_command("{files} --fleet 13 --express 2:11 --limit 600 --stop Prado")
+  with_files(through_riders, () => {
+    outcome = run_with("{round_times} --fleet 13 --express 2:11 --limit 600 --stop Prado")
     expect outcome.exit_code == 0
     expect outcome.stdout.lines()[..4] == [
       "The old plan stays: no better plan was found that makes the required stops.",
@@ -1268,21 +1275,21 @@ test "with a capacity too, the first line speaks of the required stops" with sce
 }
 
 test "ditto marks are refused, and don't hide the rows between them" with scenarios {
-  (file, text, line) = each(
-    ("trips.csv", "from,to,trips,note\nA,B,10,counted\nA,C,10,\"\nB,C,5000,\"\n", 3),
-    (
-      "stations.csv",
-      "station,seconds,note\nA,,portal\nB,60,timed\nC,60,\"\nD,60,\"\nE,60,guessed\n",
-      4,
-    ),
+  plain = Sample {
+    stations: "station,seconds\nA,\nB,60\nC,60\n",
+    trips: "from,to,trips\nA,B,10\nA,E,100\n",
+  }
+
+  stations = "station,seconds,note\nA,,portal\nB,60,timed\nC,60,\"\nD,60,\"\nE,60,guessed\n"
+  trips = "from,to,trips,note\nA,B,10,counted\nA,C,10,\"\nB,C,5000,\"\n"
+  (sample, place) = each(
+    (Sample { ..plain, trips }, "trips.csv: line 3"),
+    (Sample { ..plain, stations }, "stations.csv: line 4"),
   )
 
-  with_tool(() => {
-    write_file("stations.csv", "station,seconds\nA,\nB,60\nC,60\n")
-    write_file("trips.csv", "from,to,trips\nA,B,10\nA,E,100\n")
-    write_file(file, text)
-    expect run_command("stations.csv trips.csv --fleet 4 --express 2:0 --limit 60 --capacity 80")
-      == refusal("{file}: line {line}: a quoted cell has to end on the line where it starts")
+  with_files(sample, () => {
+    expect run_with("--fleet 4 --express 2:0 --limit 60 --capacity 80")
+      == refusal("{place}: a quoted cell has to end on the line where it starts")
   })
 }
 
