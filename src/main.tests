@@ -35,6 +35,8 @@ pub const through_riders = Sample {
 // With these, a local's round trip there takes 1,000 s, and a nonstop bus's takes 800 s.
 pub const round_times = "--dwell 50 --layover 100"
 
+// Which plan is adopted
+
 // Moving a bus to the express costs the local's riders just what it saves the express's in the
 // first case, and 0.35 s more in the second. With each time rounded to a millisecond, both seem to
 // save.
@@ -88,16 +90,45 @@ test "--restarts decides whether the search looks past the nearest plans" with s
   })
 }
 
-test "expresses that don't fit the fleet or the corridor are refused" with scenarios {
+test "an old plan that skips a required stop stays if stopping costs time" with scenarios {
   with_files(through_riders, () => {
-    expect run_with("{round_times} --fleet 9 --express 2:4 --express 3:5 --limit 0")
-      == refusal("the expresses leave no bus for the local (see --help)")
-    for stops in [1, 5] {
-      expect run_with("{round_times} --fleet 9 --express {stops}:4 --limit 0")
-        == refusal("--express {stops}:4: an express has from 2 to 4 stops, with the terminals")
+    outcome = run_with("{round_times} --fleet 13 --express 2:11 --limit 600 --stop Prado")
+    expect outcome.exit_code == 0
+    expect outcome.stdout.lines()[..4] == [
+      "The old plan stays: no better plan was found that makes the required stops.",
+      "An hour's riders spend 115.6 hours waiting and riding.",
+      "Required stops: Prado (skipped in the old plan).",
+      "",
+    ]
+  })
+}
+
+// The help
+
+test "the defaults are the README's" with scenarios {
+  with_files(through_riders, () => {
+    help = run_command("--help").stdout.lines()
+    for (option, value) in [("--dwell", 45), ("--layover", 180), ("--restarts", 100)] {
+      expect help.any(line => line.contains(option) and line.ends_with("({value} by default)"))
     }
   })
 }
+
+test "the help shows the capacity, and what it leaves out" with scenarios {
+  with_files(through_riders, () => {
+    help = run_command("--help").stdout
+    expect help.contains("--capacity RIDERS") and help.contains("waiting for a bus with room")
+  })
+}
+
+test "the help shows --stop" with scenarios {
+  with_files(through_riders, () => {
+    help = run_command("--help").stdout.lines()
+    expect help.any(line => line.contains("--stop STATION") and line.contains("can be repeated"))
+  })
+}
+
+// Options that are refused
 
 test "a missing or malformed option is refused" with scenarios {
   with_files(through_riders, () => {
@@ -115,14 +146,40 @@ test "a missing or malformed option is refused" with scenarios {
   })
 }
 
-test "the defaults are the README's" with scenarios {
+test "expresses that don't fit the fleet or the corridor are refused" with scenarios {
   with_files(through_riders, () => {
-    help = run_command("--help").stdout.lines()
-    for (option, value) in [("--dwell", 45), ("--layover", 180), ("--restarts", 100)] {
-      expect help.any(line => line.contains(option) and line.ends_with("({value} by default)"))
+    expect run_with("{round_times} --fleet 9 --express 2:4 --express 3:5 --limit 0")
+      == refusal("the expresses leave no bus for the local (see --help)")
+    for stops in [1, 5] {
+      expect run_with("{round_times} --fleet 9 --express {stops}:4 --limit 0")
+        == refusal("--express {stops}:4: an express has from 2 to 4 stops, with the terminals")
     }
   })
 }
+
+test "a capacity is a whole number from 1 up" with scenarios {
+  with_files(through_riders, () => {
+    options = "{round_times} --fleet 9 --express 2:4 --limit 0 --capacity"
+    expect run_with("{options} 1").exit_code == 0
+    for capacity in ["0", "-1", "1.5", "many", ""] {
+      outcome = run_with("{options}={capacity}")
+      expect outcome.exit_code == 2
+        and outcome.stdout == ""
+        and outcome.stderr.contains("--capacity")
+    }
+  })
+}
+
+test "a stop that isn't a station is refused by name" with scenarios {
+  with_files(through_riders, () => {
+    for name in ["Alcala", "prado", "Prado,Virrey", ""] {
+      expect run_with("{round_times} --fleet 9 --express 2:4 --limit 0 --stop Prado --stop={name}")
+        == refusal("--stop: there is no station named \"{name}\"")
+    }
+  })
+}
+
+// Files that are refused
 
 test "a missing file is refused by name" with scenarios {
   with_files(through_riders, () => {
@@ -163,6 +220,27 @@ test "each mistake in the trips file is explained, with the file's name" with sc
   })
 }
 
+test "ditto marks are refused, and don't hide the rows between them" with scenarios {
+  plain = Sample {
+    stations: "station,seconds\nA,\nB,60\nC,60\n",
+    trips: "from,to,trips\nA,B,10\nA,E,100\n",
+  }
+
+  stations = "station,seconds,note\nA,,portal\nB,60,timed\nC,60,\"\nD,60,\"\nE,60,guessed\n"
+  trips = "from,to,trips,note\nA,B,10,counted\nA,C,10,\"\nB,C,5000,\"\n"
+  (sample, place) = each(
+    (Sample { ..plain, trips }, "trips.csv: line 3"),
+    (Sample { ..plain, stations }, "stations.csv: line 4"),
+  )
+
+  with_files(sample, () => {
+    expect run_with("--fleet 4 --express 2:0 --limit 60 --capacity 80")
+      == refusal("{place}: a quoted cell has to end on the line where it starts")
+  })
+}
+
+// Answers from the old module that are refused
+
 test "a wrong answer from the old module ends the run with no report" with scenarios {
   with_files(through_riders, () => {
     OldModule.journey_times.answer_next([])
@@ -180,73 +258,5 @@ test "wrong loads end the run with no report, though the plan is chosen" with sc
       exit_code: 1,
       stderr: "express-stops: the old module's loads don't add up to the trips\n",
     }
-  })
-}
-
-test "a capacity is a whole number from 1 up" with scenarios {
-  with_files(through_riders, () => {
-    options = "{round_times} --fleet 9 --express 2:4 --limit 0 --capacity"
-    expect run_with("{options} 1").exit_code == 0
-    for capacity in ["0", "-1", "1.5", "many", ""] {
-      outcome = run_with("{options}={capacity}")
-      expect outcome.exit_code == 2
-        and outcome.stdout == ""
-        and outcome.stderr.contains("--capacity")
-    }
-  })
-}
-
-test "the help shows the capacity, and what it leaves out" with scenarios {
-  with_files(through_riders, () => {
-    help = run_command("--help").stdout
-    expect help.contains("--capacity RIDERS") and help.contains("waiting for a bus with room")
-  })
-}
-
-test "the help shows --stop" with scenarios {
-  with_files(through_riders, () => {
-    help = run_command("--help").stdout.lines()
-    expect help.any(line => line.contains("--stop STATION") and line.contains("can be repeated"))
-  })
-}
-
-test "a stop that isn't a station is refused by name" with scenarios {
-  with_files(through_riders, () => {
-    for name in ["Alcala", "prado", "Prado,Virrey", ""] {
-      expect run_with("{round_times} --fleet 9 --express 2:4 --limit 0 --stop Prado --stop={name}")
-        == refusal("--stop: there is no station named \"{name}\"")
-    }
-  })
-}
-
-test "an old plan that skips a required stop stays if stopping costs time" with scenarios {
-  with_files(through_riders, () => {
-    outcome = run_with("{round_times} --fleet 13 --express 2:11 --limit 600 --stop Prado")
-    expect outcome.exit_code == 0
-    expect outcome.stdout.lines()[..4] == [
-      "The old plan stays: no better plan was found that makes the required stops.",
-      "An hour's riders spend 115.6 hours waiting and riding.",
-      "Required stops: Prado (skipped in the old plan).",
-      "",
-    ]
-  })
-}
-
-test "ditto marks are refused, and don't hide the rows between them" with scenarios {
-  plain = Sample {
-    stations: "station,seconds\nA,\nB,60\nC,60\n",
-    trips: "from,to,trips\nA,B,10\nA,E,100\n",
-  }
-
-  stations = "station,seconds,note\nA,,portal\nB,60,timed\nC,60,\"\nD,60,\"\nE,60,guessed\n"
-  trips = "from,to,trips,note\nA,B,10,counted\nA,C,10,\"\nB,C,5000,\"\n"
-  (sample, place) = each(
-    (Sample { ..plain, trips }, "trips.csv: line 3"),
-    (Sample { ..plain, stations }, "stations.csv: line 4"),
-  )
-
-  with_files(sample, () => {
-    expect run_with("--fleet 4 --express 2:0 --limit 60 --capacity 80")
-      == refusal("{place}: a quoted cell has to end on the line where it starts")
   })
 }
