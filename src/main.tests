@@ -157,6 +157,24 @@ test "expresses that don't fit the fleet or the corridor are refused" with scena
   })
 }
 
+test "old expresses that take the whole fleet are refused, wherever they're given" with scenarios {
+  sample = Sample {
+    stations: "station,seconds\nPortal Norte,\nToberín,120\nPrado,90\nHéroes,150\n",
+    trips: """
+      from,to,trips
+      Portal Norte,Toberín,40
+      Portal Norte,Héroes,1500
+      Héroes,Portal Norte,400
+
+      """,
+  }
+
+  with_files(sample, () => {
+    expect run_with("--fleet 14 --express 2:8 --limit 20 --express 3:6")
+      == refusal("the expresses leave no bus for the local (see --help)")
+  })
+}
+
 test "a capacity is a whole number from 1 up" with scenarios {
   with_files(through_riders, () => {
     options = "{round_times} --fleet 9 --express 2:4 --limit 0 --capacity"
@@ -217,6 +235,25 @@ test "each mistake in the trips file is explained, with the file's name" with sc
   with_files(Sample { ..through_riders, trips: "from,to,trips\n{rows}" }, () => {
     expect run_with("{round_times} --fleet 9 --express 2:4 --limit 0")
       == refusal("trips.csv: {message}")
+  })
+}
+
+test "a pair that's counted twice is refused, even with other rows between" with scenarios {
+  sample = Sample {
+    stations: "station,seconds\nPortal Norte,\nToberín,120\nPrado,90\nHéroes,150\n",
+    trips: """
+      from,to,trips
+      Portal Norte,Toberín,40
+      Portal Norte,Héroes,1500
+      Héroes,Portal Norte,400
+      Portal Norte,Héroes,200
+
+      """,
+  }
+
+  with_files(sample, () => {
+    expect run_with("--fleet 14 --express 2:8 --limit 20")
+      == refusal("trips.csv: line 5: trips from this station to that one are already counted")
   })
 }
 

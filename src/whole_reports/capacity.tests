@@ -409,3 +409,128 @@ test "an overfull old plan stays if the limit allows no better one" with scenari
       """,
   )
 }
+
+test "a corridor with more than 50,000 plans gets one that fits" with scenarios {
+  sample = Sample {
+    stations: """
+      station,seconds
+      Portal Norte,
+      Toberín,90
+      Alcalá,70
+      Prado,110
+      Calle 100,80
+      Héroes,130
+
+      """,
+    trips: """
+      from,to,trips
+      Portal Norte,Toberín,60
+      Portal Norte,Alcalá,700
+      Portal Norte,Prado,80
+      Portal Norte,Calle 100,1500
+      Portal Norte,Héroes,2200
+      Toberín,Prado,40
+      Toberín,Héroes,90
+      Alcalá,Calle 100,300
+      Alcalá,Héroes,800
+      Prado,Toberín,30
+      Prado,Héroes,70
+      Calle 100,Portal Norte,300
+      Calle 100,Héroes,150
+      Héroes,Portal Norte,500
+
+      """,
+  }
+
+  expect_report(
+    sample,
+    "--fleet 36 --express 3:10 --express 4:10 --limit 20 --capacity 80",
+    """
+      A new plan is adopted. It saves an hour's riders 1.5 hours (0.2%).
+      They spend 840.3 hours waiting and riding, against 841.8 before.
+      This plan fits: its fullest bus carries 80, and the capacity is 80.
+
+      Stopping patterns
+                    Old local  Old express 1  Old express 2  New local  New express 1  New express 2
+      Buses                16             10             10         12              8             16
+      Portal Norte       stop           stop           stop       stop           stop           stop
+      Toberín            stop              -              -       stop              -              -
+      Alcalá             stop              -           stop       stop              -           stop
+      Prado              stop              -              -       stop              -              -
+      Calle 100          stop           stop           stop       stop           stop           stop
+      Héroes             stop           stop           stop       stop           stop           stop
+
+      Fullest buses
+      Service        Segment                 Per bus  Buses  Needed
+      Old local      Alcalá > Prado               25     16       5
+      Old express 1  Portal Norte > Toberín       75     10      10
+      Old express 2  Alcalá > Prado              *94     10      12
+      New local      Alcalá > Prado               25     12       4
+      New express 1  Portal Norte > Toberín       63      8       7
+      New express 2  Alcalá > Prado               80     16      16
+
+      Old plan's segment loads, in riders an hour
+      Segment                 local  per bus  express 1  per bus  express 2  per bus
+      Portal Norte > Toberín    552       16       1907       75       2081      *87
+      Toberín > Alcalá          622       18       1907       75       2081      *87
+      Alcalá > Prado            857       25       1907       75       2246      *94
+      Prado > Calle 100         807       24       1907       75       2246      *94
+      Calle 100 > Héroes        692       20       1180       46       1438       60
+      Héroes > Calle 100          0        0        258       10        242       10
+      Calle 100 > Prado           0        0        412       16        388       16
+      Prado > Alcalá             30        1        412       16        388       16
+      Alcalá > Toberín           30        1        412       16        388       16
+      Toberín > Portal Norte      0        0        412       16        388       16
+
+      New plan's segment loads, in riders an hour
+      Segment                 local  per bus  express 1  per bus  express 2  per bus
+      Portal Norte > Toberín    421       16       1285       63       2835       74
+      Toberín > Alcalá          491       19       1285       63       2835       74
+      Alcalá > Prado            651       25       1285       63       3074       80
+      Prado > Calle 100         601       23       1285       63       3074       80
+      Calle 100 > Héroes        526       20        800       39       1983       52
+      Héroes > Calle 100          0        0        174        8        326        8
+      Calle 100 > Prado           0        0        278       14        522       14
+      Prado > Alcalá             30        1        278       14        522       14
+      Alcalá > Toberín           30        1        278       14        522       14
+      Toberín > Portal Norte      0        0        278       14        522       14
+
+      Journeys that lose, in seconds (4,870 riders an hour)
+      From          To            Riders    Old    New  Change
+      Portal Norte  Toberín           60  142.5  160.0   +17.5
+      Portal Norte  Prado             80  412.5  430.0   +17.5
+      Toberín       Portal Norte       0  142.5  160.0   +17.5
+      Toberín       Alcalá             0  122.5  140.0   +17.5
+      Toberín       Prado             40  277.5  295.0   +17.5
+      Toberín       Calle 100          0  402.5  420.0   +17.5
+      Toberín       Héroes            90  577.5  595.0   +17.5
+      Alcalá        Toberín            0  122.5  140.0   +17.5
+      Alcalá        Prado              0  162.5  180.0   +17.5
+      Prado         Portal Norte       0  412.5  430.0   +17.5
+      Prado         Toberín           30  277.5  295.0   +17.5
+      Prado         Alcalá             0  162.5  180.0   +17.5
+      Prado         Calle 100          0  132.5  150.0   +17.5
+      Prado         Héroes            70  307.5  325.0   +17.5
+      Calle 100     Toberín            0  402.5  420.0   +17.5
+      Calle 100     Prado              0  132.5  150.0   +17.5
+      Héroes        Toberín            0  577.5  595.0   +17.5
+      Héroes        Prado              0  307.5  325.0   +17.5
+      Portal Norte  Calle 100       1500  408.1  410.0    +1.8
+      Portal Norte  Héroes          2200  583.1  585.0    +1.8
+      Calle 100     Portal Norte     300  408.1  410.0    +1.8
+      Héroes        Portal Norte     500  583.1  585.0    +1.8
+
+      Journeys that gain, in seconds (1,950 riders an hour)
+      From          To            Riders    Old    New  Change
+      Portal Norte  Alcalá           700  217.4  206.1   -11.2
+      Alcalá        Portal Norte       0  217.4  206.1   -11.2
+      Alcalá        Calle 100        300  247.4  236.1   -11.2
+      Alcalá        Héroes           800  422.4  411.1   -11.2
+      Calle 100     Alcalá             0  247.4  236.1   -11.2
+      Héroes        Alcalá             0  422.4  411.1   -11.2
+      Calle 100     Héroes           150  151.5  151.3    -0.2
+      Héroes        Calle 100          0  151.5  151.3    -0.2
+
+      """,
+  )
+}

@@ -167,3 +167,71 @@ test "Needed counts the riders that rounding leaves out" with scenarios {
       """,
   )
 }
+
+test "after a tie in the old rule, an empty express needs 0 buses and is withdrawn" with scenarios {
+  sample = Sample {
+    stations: "station,seconds\nPortal Norte,\nToberín,90\nPrado,120\nHéroes,90\n",
+    trips: "from,to,trips\nPortal Norte,Toberín,0\nToberín,Prado,600\nPrado,Toberín,250\n",
+  }
+
+  expect_report(
+    sample,
+    "--fleet 10 --express 3:4 --limit 300 --capacity 40",
+    """
+      A new plan is adopted. It saves an hour's riders 9.0 hours (17.7%).
+      They spend 41.8 hours waiting and riding, against 50.8 before.
+      This plan fits: its fullest bus carries 19, and the capacity is 40.
+
+      Stopping patterns
+                    Old local  Old express 1  New local  New express 1
+      Buses                 6              4         10              0
+      Portal Norte       stop           stop       stop              -
+      Toberín            stop           stop       stop              -
+      Prado              stop              -       stop              -
+      Héroes             stop           stop       stop              -
+
+      Fullest buses
+      Service        Segment                 Per bus  Buses  Needed
+      Old local      Toberín > Prado              32      6       5
+      Old express 1  Portal Norte > Toberín        0      4       0
+      New local      Toberín > Prado              19     10       5
+
+      Old plan's segment loads, in riders an hour
+      Segment                 local  per bus  express 1  per bus
+      Portal Norte > Toberín      0        0          0        0
+      Toberín > Prado           600       32          0        0
+      Prado > Héroes              0        0          0        0
+      Héroes > Prado              0        0          0        0
+      Prado > Toberín           250       13          0        0
+      Toberín > Portal Norte      0        0          0        0
+
+      New plan's segment loads, in riders an hour
+      Segment                 local  per bus
+      Portal Norte > Toberín      0        0
+      Toberín > Prado           600       19
+      Prado > Héroes              0        0
+      Héroes > Prado              0        0
+      Prado > Toberín           250        8
+      Toberín > Portal Norte      0        0
+
+      Journeys that lose, in seconds (0 riders an hour)
+      From          To            Riders    Old    New  Change
+      Portal Norte  Héroes             0  426.2  447.0   +20.8
+      Toberín       Héroes             0  291.2  312.0   +20.8
+      Héroes        Portal Norte       0  426.2  447.0   +20.8
+      Héroes        Toberín            0  291.2  312.0   +20.8
+      Portal Norte  Toberín            0  145.1  147.0    +1.9
+      Toberín       Portal Norte       0  145.1  147.0    +1.9
+
+      Journeys that gain, in seconds (850 riders an hour)
+      From          To            Riders    Old    New  Change
+      Portal Norte  Prado              0  350.0  312.0   -38.0
+      Toberín       Prado            600  215.0  177.0   -38.0
+      Prado         Portal Norte       0  350.0  312.0   -38.0
+      Prado         Toberín          250  215.0  177.0   -38.0
+      Prado         Héroes             0  185.0  147.0   -38.0
+      Héroes        Prado              0  185.0  147.0   -38.0
+
+      """,
+  )
+}

@@ -213,3 +213,154 @@ test "a small corridor gets its best plan with no capacity or required stop" wit
       """,
   )
 }
+
+test "with --dwell and --layover, a journey may lose exactly the limit" with scenarios {
+  sample = Sample {
+    stations: "station,seconds\nPortal Norte,\nToberín,120\nPrado,90\nHéroes,150\n",
+    trips: """
+      from,to,trips
+      Portal Norte,Toberín,40
+      Portal Norte,Héroes,1500
+      Toberín,Prado,60
+      Héroes,Portal Norte,400
+
+      """,
+  }
+
+  expect_report(
+    sample,
+    "--fleet 14 --express 2:8 --limit 20 --dwell 60 --layover 120",
+    """
+      A new plan is adopted. It saves an hour's riders 3.0 hours (1.3%).
+      They spend 224.3 hours waiting and riding, against 227.3 before.
+
+      Stopping patterns
+                    Old local  Old express 1  New local  New express 1
+      Buses                 6              8          5              9
+      Portal Norte       stop           stop       stop           stop
+      Toberín            stop              -       stop              -
+      Prado              stop              -       stop              -
+      Héroes             stop           stop       stop           stop
+
+      Old plan's segment loads, in riders an hour
+      Segment                 local  per bus  express 1  per bus
+      Portal Norte > Toberín     40        2       1500       50
+      Toberín > Prado            60        3       1500       50
+      Prado > Héroes              0        0       1500       50
+      Héroes > Prado              0        0        400       13
+      Prado > Toberín             0        0        400       13
+      Toberín > Portal Norte      0        0        400       13
+
+      New plan's segment loads, in riders an hour
+      Segment                 local  per bus  express 1  per bus
+      Portal Norte > Toberín     40        3       1500       44
+      Toberín > Prado            60        4       1500       44
+      Prado > Héroes              0        0       1500       44
+      Héroes > Prado              0        0        400       12
+      Prado > Toberín             0        0        400       12
+      Toberín > Portal Norte      0        0        400       12
+
+      Journeys that lose, in seconds (100 riders an hour)
+      From          To            Riders    Old    New  Change
+      Portal Norte  Toberín           40  220.0  240.0   +20.0
+      Portal Norte  Prado              0  370.0  390.0   +20.0
+      Toberín       Portal Norte       0  220.0  240.0   +20.0
+      Toberín       Prado             60  190.0  210.0   +20.0
+      Toberín       Héroes             0  400.0  420.0   +20.0
+      Prado         Portal Norte       0  370.0  390.0   +20.0
+      Prado         Toberín            0  190.0  210.0   +20.0
+      Prado         Héroes             0  250.0  270.0   +20.0
+      Héroes        Toberín            0  400.0  420.0   +20.0
+      Héroes        Prado              0  250.0  270.0   +20.0
+
+      Journeys that gain, in seconds (1,900 riders an hour)
+      From          To            Riders    Old    New  Change
+      Portal Norte  Héroes          1500  420.0  413.3    -6.7
+      Héroes        Portal Norte     400  420.0  413.3    -6.7
+
+      """,
+  )
+}
+
+test "three expresses may leave the local no buses" with scenarios {
+  sample = Sample {
+    stations: "station,seconds\nPortal Norte,\nToberín,100\nPrado,100\nCalle 100,100\nHéroes,100\n",
+    trips: """
+      from,to,trips
+      Portal Norte,Toberín,900
+      Portal Norte,Prado,300
+      Toberín,Prado,100
+      Toberín,Calle 100,900
+      Toberín,Héroes,100
+      Calle 100,Héroes,300
+
+      """,
+  }
+
+  expect_report(
+    sample,
+    "--fleet 30 --express 4:0 --express 4:0 --express 4:0 --limit 600 --dwell 60 --layover 100",
+    """
+      A new plan is adopted. It saves an hour's riders 10.7 hours (7.1%).
+      They spend 140.1 hours waiting and riding, against 150.8 before.
+
+      Stopping patterns
+                    Old local  Old express 1  Old express 2  Old express 3  New local  New express 1  New express 2  New express 3
+      Buses                30              0              0              0          0              7             19              4
+      Portal Norte       stop              -              -              -          -           stop           stop           stop
+      Toberín            stop              -              -              -          -           stop           stop              -
+      Prado              stop              -              -              -          -           stop              -           stop
+      Calle 100          stop              -              -              -          -              -           stop           stop
+      Héroes             stop              -              -              -          -           stop           stop           stop
+
+      Old plan's segment loads, in riders an hour
+      Segment                 local  per bus
+      Portal Norte > Toberín   1200       15
+      Toberín > Prado          1400       18
+      Prado > Calle 100        1000       13
+      Calle 100 > Héroes        400        5
+      Héroes > Calle 100          0        0
+      Calle 100 > Prado           0        0
+      Prado > Toberín             0        0
+      Toberín > Portal Norte      0        0
+
+      New plan's segment loads, in riders an hour
+      Segment                 express 1  per bus  express 2  per bus  express 3  per bus
+      Portal Norte > Toberín        433       21        658       12        109        9
+      Toberín > Prado               318       16        973       18        109        9
+      Prado > Calle 100              27        1        973       18          0        0
+      Calle 100 > Héroes             27        1        321        6         52        4
+      Héroes > Calle 100              0        0          0        0          0        0
+      Calle 100 > Prado               0        0          0        0          0        0
+      Prado > Toberín                 0        0          0        0          0        0
+      Toberín > Portal Norte          0        0          0        0          0        0
+
+      Journeys that lose, in seconds (1,600 riders an hour)
+      From          To            Riders    Old    New  Change
+      Prado         Calle 100          0  122.7  255.0  +132.3
+      Calle 100     Prado              0  122.7  255.0  +132.3
+      Toberín       Prado            100  122.7  188.6   +65.9
+      Prado         Toberín            0  122.7  188.6   +65.9
+      Portal Norte  Prado            300  282.7  294.5   +11.9
+      Prado         Portal Norte       0  282.7  294.5   +11.9
+      Calle 100     Héroes           300  122.7  127.0    +4.3
+      Héroes        Calle 100          0  122.7  127.0    +4.3
+      Portal Norte  Toberín          900  122.7  123.8    +1.2
+      Toberín       Portal Norte       0  122.7  123.8    +1.2
+
+      Journeys that gain, in seconds (1,000 riders an hour)
+      From          To            Riders    Old    New  Change
+      Portal Norte  Héroes             0  602.7  540.7   -62.0
+      Héroes        Portal Norte       0  602.7  540.7   -62.0
+      Toberín       Héroes           100  442.7  383.8   -58.8
+      Héroes        Toberín            0  442.7  383.8   -58.8
+      Portal Norte  Calle 100          0  442.7  387.0   -55.7
+      Calle 100     Portal Norte       0  442.7  387.0   -55.7
+      Toberín       Calle 100        900  282.7  232.6   -50.0
+      Calle 100     Toberín            0  282.7  232.6   -50.0
+      Prado         Héroes             0  282.7  278.2    -4.5
+      Héroes        Prado              0  282.7  278.2    -4.5
+
+      """,
+  )
+}
