@@ -4,6 +4,8 @@ import ./old_module { Express, OldModule, Road, Times }
 import ./samples { four_stations, plan_of, random_corridor, service, trips_of }
 import ./load_table { Capacity }
 
+// Corridors whose best plan can be worked out by hand
+
 fn improved(corridor: Corridor, services: [Service], limit: Seconds) -> List<Service> {
   copy improve(Choice.new(corridor, plan_of(services), limit), 20).adopted.plan.services
 }
@@ -39,7 +41,16 @@ test "with no riders, the old plan stays" {
   expect improved(four_stations(trips_of(4, [])), services, 600) == services
 }
 
-// What follows asks the old module directly, and uses none of the program's checks or totals.
+test "an express that has to stop everywhere is merged into the local" {
+  corridor = four_stations(trips_of(4, [(0, 3, 100), (1, 2, 400)]))
+  baseline = plan_of([service("xxxx", 5), service("x..x", 5)])
+  expect improve(Choice.new(corridor, baseline, 600, required: [1, 2]), 20).adopted.plan.services
+    == [service("xxxx", 10), service("xxxx", 0)]
+}
+
+// A slow model of the search. It asks the old module directly, and uses none of the program's
+// checks, totals, moves or lists of plans.
+
 fn road_of(corridor: Corridor) -> Road {
   Road { running: corridor.stations.running, dwell: corridor.dwell, layover: corridor.layover }
 }
@@ -61,53 +72,28 @@ fn cost(corridor: Corridor, before: Times, services: [Service], limit: Int) -> I
   total
 }
 
-test "on a small corridor, it finds the best of all plans with one express" {
-  corridor = random_corridor(u64(each(0..8)), 7)
-  limit = each(u32(0), 30, 90, 600)
-  baseline = old_plan(corridor, 30, [Express { stop_count: 4, buses: 10 }])
-  before = times_of(corridor, baseline.services)
-  var costs = List<Int>()
-  for mask in 0..32 {
-    middle = List.filled_by(5, bit => if ((mask >> bit) & 1) == 1 { "x" } else { "." }).join("")
-    for buses in 0..30 {
-      services = [service("xxxxxxx", u32(30 - buses)), service("x{middle}x", u32(buses))]
-      if cost(corridor, before, services, limit) is some(total) { costs.push(total) }
+fn fullest_bus(corridor: Corridor, services: [Service]) -> Int {
+  var fullest = 0
+  exact = OldModule.segment_loads(road_of(corridor), corridor.trips, services)
+  for loads in exact.services {
+    if loads.buses.is_zero() { continue }
+    buses = exact.parts.mul(loads.buses.numerator).to_integer()
+    for riders in loads.outbound + loads.inbound {
+      per_bus = riders.mul(loads.buses.denominator).to_integer().div_rounded(buses, :half_up)
+      fullest = max(fullest, per_bus?.to_int() else panic("a sample's load is small"))
     }
   }
 
-  found = improve(Choice.new(corridor, baseline, limit), 100).adopted.plan.services
-  expect cost(corridor, before, found, limit) == costs.min()
+  fullest
 }
 
-// Returns every stopping pattern on six stations.
-fn patterns_of_six() -> List<Text> {
-  List.filled_by(16, mask => "x{mask.to_radix(2, 4).replace("1", "x").replace("0", ".")}x")
+fn overfill(choice: Choice, services: [Service]) -> Int {
+  capacity = choice.capacity() else return 0
+  max(fullest_bus(choice.corridor, services) - capacity, 0)
 }
 
-// Two expresses can't carry every trip between them unless one is a local, so the local has a bus.
-test "on a small corridor, it finds the best of all plans with two expresses" {
-  set_time_limit(120s)
-  corridor = random_corridor(u64(each(0..6)), 6)
-  limit = each(u32(30), 600)
-  expresses = [Express { stop_count: 3, buses: 3 }, Express { stop_count: 4, buses: 3 }]
-  baseline = old_plan(corridor, 12, expresses)
-  before = times_of(corridor, baseline.services)
-  patterns = patterns_of_six()
-  var costs = List<Int>()
-  for at, one in patterns {
-    for other in patterns[at + 1..] {
-      for first in 0..12 {
-        for second in 0..12 - first {
-          local = service("xxxxxx", u32(12 - first - second))
-          services = [local, service(one, u32(first)), service(other, u32(second))]
-          if cost(corridor, before, services, limit) is some(total) { costs.push(total) }
-        }
-      }
-    }
-  }
-
-  found = improve(Choice.new(corridor, baseline, limit), 100).adopted.plan.services
-  expect cost(corridor, before, found, limit) == costs.min()
+fn serves(services: [Service], stations: [Size]) -> Bool {
+  services.all(one => one.buses == 0 or stations.all(station => one.stops[station]))
 }
 
 fn carries_every_trip(services: [Service]) -> Bool {
@@ -117,48 +103,31 @@ fn carries_every_trip(services: [Service]) -> Bool {
   }))
 }
 
-// Returns each way to give some of the fleet to three expresses.
-fn shares_of_three(fleet: Int) -> List<[u32; 3]> {
-  var shares = List<[u32; 3]>()
-  for first in 0..=fleet {
-    for second in 0..=fleet - first {
-      for third in 0..=fleet - first - second { shares.push([u32(first), u32(second), u32(third)]) }
-    }
-  }
-
-  shares
+// Returns every stopping pattern that has both terminals.
+fn all_patterns(station_count: Size) -> List<Text> {
+  between = station_count - 2
+  List
+    .filled_by(1 << between, mask => mask.to_radix(2, between))
+    .map(bits => "x{bits.replace("1", "x").replace("0", ".")}x")
 }
 
-// Three expresses may carry every trip, so here the local can be left with no bus.
-test "on a small corridor, it finds the best of all plans with three expresses" {
-  set_time_limit(120s)
-  corridor = random_corridor(u64(each(0..4)), 5)
-  limit = each(u32(60), 600)
-  expresses = List.filled_by(3, at => Express { stop_count: 2 + at, buses: 1 })
-  baseline = old_plan(corridor, 8, expresses)
-  before = times_of(corridor, baseline.services)
-  patterns = ["x...x", "xx..x", "x.x.x", "x..xx", "xxx.x", "xx.xx", "x.xxx"]
-  var costs = List<Int>()
-  for first in 0..patterns.size {
-    for second in 0..first {
-      for third in 0..second {
-        for buses in shares_of_three(8) {
-          services = [
-            service("xxxxx", u32(8 - buses.sum())),
-            service(patterns[first], buses[0]),
-            service(patterns[second], buses[1]),
-            service(patterns[third], buses[2]),
-          ]
-
-          if not carries_every_trip(services) { continue }
-          if cost(corridor, before, services, limit) is some(total) { costs.push(total) }
-        }
+// Returns every plan with these services' stations and buses, and no more expresses. Each pattern
+// in turn may take some of the local's buses, and an express that gets none is left out.
+fn all_plans(like: [Service]) -> List<List<Service>> {
+  station_count = like[0].stops.size
+  fleet = u32(like.sum(one => Int(one.buses)))
+  var plans: List<List<Service>> = [[service("x".repeat(station_count), fleet)]]
+  for pattern in all_patterns(station_count) {
+    for services in plans.filter(services => services.size < like.size) {
+      for buses in 1..=services[0].buses {
+        var next = services + [service(pattern, buses)]
+        next[0].buses -= buses
+        plans.push(next)
       }
     }
   }
 
-  found = improve(Choice.new(corridor, baseline, limit), 100).adopted.plan.services
-  expect cost(corridor, before, found, limit) == costs.min()
+  plans.filter(services => carries_every_trip(services))
 }
 
 // Returns each plan that differs by a stop, by a stop moved to another station or by a bus.
@@ -192,19 +161,28 @@ fn neighbors(services: [Service]) -> List<List<Service>> {
   found
 }
 
-// These corridors have too many plans to try them all.
-test "with one restart or none, no small change improves the adopted plan" {
-  set_time_limit(120s)
-  restarts = each(0, 1)
-  corridor = random_corridor(u64(each(0..16)), 11)
-  limit = each(u32(20), 90)
-  expresses = [Express { stop_count: 4, buses: 20 }, Express { stop_count: 7, buses: 20 }]
-  baseline = old_plan(corridor, 60, expresses)
-  before = times_of(corridor, baseline.services)
-  found = improve(Choice.new(corridor, baseline, limit), restarts).adopted.plan.services
-  expect cost(corridor, before, found, limit)
-    == neighbors(found).filter_map(services => cost(corridor, before, services, limit)).min()
+// Expects the search to keep the rules, and to do as well as the old plan and as each rival that
+// makes the required stops and saves time within the limit. `rivals` is given the plan that's
+// found.
+fn expect_unbeaten(choice: Choice, restarts: Size, rivals: fn([Service]) -> List<List<Service>>) {
+  baseline = choice.baseline.plan.services
+  before = times_of(choice.corridor, baseline)
+  found = improve(choice, restarts).adopted.plan.services
+  total = cost(choice.corridor, before, found, choice.limit) else panic("the plan breaks the limit")
+  expect found == baseline or serves(found, choice.required)
+
+  old_total = cost(choice.corridor, before, baseline, 0) else panic("no journey has changed")
+  var best = (overfill(choice, baseline), old_total)
+  for rival in rivals(found).filter(services => serves(services, choice.required)) {
+    if cost(choice.corridor, before, rival, choice.limit) is some(time) and time < old_total {
+      best = min(best, (overfill(choice, rival), time))
+    }
+  }
+
+  expect best == (overfill(choice, found), total)
 }
+
+// Any corridor
 
 type StationCount = Int where 2 <= it <= 6
 type Expresses = List<(u8, u8)> where 1 <= it.size <= 3
@@ -235,63 +213,45 @@ test "the adopted plan keeps the rules" (
     and total <= old_total
 }
 
-fn fullest_bus(corridor: Corridor, services: [Service]) -> Int {
-  var fullest = 0
-  exact = OldModule.segment_loads(road_of(corridor), corridor.trips, services)
-  for loads in exact.services {
-    if loads.buses.is_zero() { continue }
-    buses = exact.parts.mul(loads.buses.numerator).to_integer()
-    for riders in loads.outbound + loads.inbound {
-      per_bus = riders.mul(loads.buses.denominator).to_integer().div_rounded(buses, :half_up)
-      fullest = max(fullest, per_bus?.to_int() else panic("a sample's load is small"))
-    }
+// Corridors with few enough plans to try them all
+
+test "on a small corridor, it finds the best of all plans with one express" {
+  corridor = random_corridor(u64(each(0..8)), 7)
+  limit = each(u32(0), 30, 90, 600)
+  baseline = old_plan(corridor, 30, [Express { stop_count: 4, buses: 10 }])
+  expect_unbeaten(Choice.new(corridor, baseline, limit), 100, all_plans)
+}
+
+test "on a small corridor, it finds the best of all plans with two expresses" {
+  set_time_limit(120s)
+  corridor = random_corridor(u64(each(0..6)), 6)
+  limit = each(u32(30), 600)
+  expresses = [Express { stop_count: 3, buses: 3 }, Express { stop_count: 4, buses: 3 }]
+  baseline = old_plan(corridor, 12, expresses)
+  expect_unbeaten(Choice.new(corridor, baseline, limit), 100, all_plans)
+}
+
+// Three expresses may carry every trip, so here the local can be left with no bus.
+test "on a small corridor, it finds the best of all plans with three expresses" {
+  set_time_limit(120s)
+  corridor = random_corridor(u64(each(0..4)), 5)
+  limit = each(u32(60), 600)
+  expresses = List.filled_by(3, at => Express { stop_count: 2 + at, buses: 1 })
+  baseline = old_plan(corridor, 8, expresses)
+  expect_unbeaten(Choice.new(corridor, baseline, limit), 100, all_plans)
+}
+
+test "with no capacity or required stop, it finds the best of all plans even with no restarts" {
+  set_time_limit(120s)
+  corridor = random_corridor(u64(each(0..16)), 6)
+  expresses = [Express { stop_count: 3, buses: 3 }, Express { stop_count: 2, buses: 0 }]
+  baseline = old_plan(corridor, 8, expresses)
+  for limit in [u32(60), 600] {
+    expect_unbeaten(Choice.new(corridor, baseline, limit), 0, all_plans)
   }
-
-  fullest
 }
 
-// Returns the fullest bus and the passenger time of the old plan, and then of each of the others
-// that saves time within the limit.
-fn allowed(
-  corridor: Corridor,
-  baseline: Plan,
-  limit: Int,
-  others: [List<Service>],
-) -> List<(Int, Int)> {
-  before = times_of(corridor, baseline.services)
-  old_total = cost(corridor, before, baseline.services, 0) else panic("no journey has changed")
-  var outcomes: List<(Int, Int)> = [(fullest_bus(corridor, baseline.services), old_total)]
-  for services in others {
-    if cost(corridor, before, services, limit) is some(total) and total < old_total {
-      outcomes.push((fullest_bus(corridor, services), total))
-    }
-  }
-
-  outcomes
-}
-
-fn serves(services: [Service], stations: [Size]) -> Bool {
-  services.all(one => one.buses == 0 or stations.all(station => one.stops[station]))
-}
-
-// Expects the search to keep the rules, and to do as well as the old plan and all of its rivals
-// that make the required stops.
-fn expect_unbeaten(choice: Choice, restarts: Size, rivals: fn([Service]) -> List<List<Service>>) {
-  capacity = choice.capacity() else Int.max_value()
-  baseline = choice.baseline.plan
-  found = improve(choice, restarts).adopted.plan.services
-  total = cost(choice.corridor, times_of(choice.corridor, baseline.services), found, choice.limit)
-    else panic("the plan breaks the limit")
-  expect found == baseline.services or serves(found, choice.required)
-
-  serving = rivals(found).filter(services => serves(services, choice.required))
-  best = allowed(choice.corridor, baseline, choice.limit, serving)
-    .map(((fullest, time)) => (max(fullest - capacity, 0), time))
-    .min()
-  expect best == (max(fullest_bus(choice.corridor, found) - capacity, 0), total)
-}
-
-// Returns four stations like the ticket's, with many riders between the terminals.
+// Returns four stations with many riders between the terminals.
 fn busy_corridor(corridor_seed: u64) -> Corridor {
   var rng = random.new(corridor_seed), trips = trips_of(4, [])
   for from in 0..4 {
@@ -306,20 +266,6 @@ fn busy_corridor(corridor_seed: u64) -> Corridor {
   Corridor { stations, trips, dwell: 45, layover: 180 }
 }
 
-fn plans_of_four_stations(fleet: Int) -> List<List<Service>> {
-  var plans = List<List<Service>>()
-  for (one, other) in [("x..x", "xx.x"), ("x..x", "x.xx"), ("xx.x", "x.xx")] {
-    for first in 0..fleet {
-      for second in 0..fleet - first {
-        local = service("xxxx", u32(fleet - first - second))
-        plans.push([local, service(one, u32(first)), service(other, u32(second))])
-      }
-    }
-  }
-
-  plans
-}
-
 test "with a capacity, it finds the best of all plans on four stations, even with no restarts" {
   set_time_limit(120s)
   corridor = busy_corridor(u64(each(0..16)))
@@ -329,7 +275,7 @@ test "with a capacity, it finds the best of all plans on four stations, even wit
     for room in [-15, -3, 0, 5] {
       capacity = max(fullest_bus(corridor, baseline.services) + room, 1)
       choice = Choice.new(corridor, baseline, limit, capacity)
-      expect_unbeaten(choice, 0, _ => plans_of_four_stations(14))
+      expect_unbeaten(choice, 0, all_plans)
     }
   }
 }
@@ -354,41 +300,6 @@ test "with a capacity, it finds a plan that fits among three expresses and 60 bu
   expect fullest_bus(corridor, improve(choice, 100).adopted.plan.services) <= 32
 }
 
-test "with a capacity and too many plans to try, no small change improves the adopted one" {
-  set_time_limit(120s)
-  corridor = random_corridor(u64(each(0..8)), 11)
-  expresses = [Express { stop_count: 4, buses: 20 }, Express { stop_count: 7, buses: 20 }]
-  baseline = old_plan(corridor, 60, expresses)
-  for percent in [50, 90, 100] {
-    capacity = (fullest_bus(corridor, baseline.services) * percent).ceil_div(100)
-    expect_unbeaten(Choice.new(corridor, baseline, 90, capacity), 1, neighbors)
-  }
-}
-
-test "an express that has to stop everywhere is merged into the local" {
-  corridor = four_stations(trips_of(4, [(0, 3, 100), (1, 2, 400)]))
-  baseline = plan_of([service("xxxx", 5), service("x..x", 5)])
-  expect improve(Choice.new(corridor, baseline, 600, required: [1, 2]), 20).adopted.plan.services
-    == [service("xxxx", 10), service("xxxx", 0)]
-}
-
-fn plans_of_six_stations(fleet: Int) -> List<List<Service>> {
-  patterns = patterns_of_six()
-  var plans = List<List<Service>>()
-  for at, one in patterns {
-    for other in patterns[at + 1..] {
-      for first in 0..fleet {
-        for second in 0..fleet - first {
-          local = service("xxxxxx", u32(fleet - first - second))
-          plans.push([local, service(one, u32(first)), service(other, u32(second))])
-        }
-      }
-    }
-  }
-
-  plans
-}
-
 test "with required stops, it finds the best of all plans on six stations, even with no restarts" {
   set_time_limit(120s)
   number = each(0..16)
@@ -399,34 +310,8 @@ test "with required stops, it finds the best of all plans on six stations, even 
   for limit in [u32(60), 600] {
     for capacity in [none, Capacity.of(max(fullest_bus(corridor, baseline.services) - 3, 1))] {
       choice = Choice.new(corridor, baseline, limit, capacity, required)
-      expect_unbeaten(choice, 0, _ => plans_of_six_stations(8))
+      expect_unbeaten(choice, 0, all_plans)
     }
-  }
-}
-
-test "with required stops and too many plans to try, no small change improves the adopted one" {
-  set_time_limit(120s)
-  var repaired = 0
-  for number in 0..8 {
-    corridor = random_corridor(u64(number), 11)
-    expresses = [Express { stop_count: 4, buses: 20 }, Express { stop_count: 7, buses: 20 }]
-    baseline = old_plan(corridor, 60, expresses)
-    expect_unbeaten(Choice.new(corridor, baseline, 90, required: [3, 7]), 1, found => {
-      if serves(found, [3, 7]) and not serves(baseline.services, [3, 7]) { repaired += 1 }
-      neighbors(found)
-    })
-  }
-
-  expect repaired > 0
-}
-
-test "with no capacity or required stop, it finds the best of all plans even with no restarts" {
-  set_time_limit(120s)
-  corridor = random_corridor(u64(each(0..16)), 6)
-  expresses = [Express { stop_count: 3, buses: 3 }, Express { stop_count: 2, buses: 0 }]
-  baseline = old_plan(corridor, 8, expresses)
-  for limit in [u32(60), 600] {
-    expect_unbeaten(Choice.new(corridor, baseline, limit), 0, _ => plans_of_six_stations(8))
   }
 }
 
@@ -438,6 +323,49 @@ test "a corridor with exactly 50,000 plans has them all tried" {
   expect Set.of(OldModule.journey_times.calls.map(call => call.args.services[1].buses)).size
     == 50_000
 }
+
+// Corridors with too many plans to try them all
+
+fn plan_of_sixty_buses(corridor: Corridor) -> Plan {
+  expresses = [Express { stop_count: 4, buses: 20 }, Express { stop_count: 7, buses: 20 }]
+  old_plan(corridor, 60, expresses)
+}
+
+test "with one restart or none, no small change improves the adopted plan" {
+  set_time_limit(120s)
+  restarts = each(0, 1)
+  corridor = random_corridor(u64(each(0..16)), 11)
+  limit = each(u32(20), 90)
+  baseline = plan_of_sixty_buses(corridor)
+  expect_unbeaten(Choice.new(corridor, baseline, limit), restarts, neighbors)
+}
+
+test "with a capacity and too many plans to try, no small change improves the adopted one" {
+  set_time_limit(120s)
+  corridor = random_corridor(u64(each(0..8)), 11)
+  baseline = plan_of_sixty_buses(corridor)
+  for percent in [50, 90, 100] {
+    capacity = (fullest_bus(corridor, baseline.services) * percent).ceil_div(100)
+    expect_unbeaten(Choice.new(corridor, baseline, 90, capacity), 1, neighbors)
+  }
+}
+
+test "with required stops and too many plans to try, no small change improves the adopted one" {
+  set_time_limit(120s)
+  var repaired = 0
+  for number in 0..8 {
+    corridor = random_corridor(u64(number), 11)
+    baseline = plan_of_sixty_buses(corridor)
+    expect_unbeaten(Choice.new(corridor, baseline, 90, required: [3, 7]), 1, found => {
+      if serves(found, [3, 7]) and not serves(baseline.services, [3, 7]) { repaired += 1 }
+      neighbors(found)
+    })
+  }
+
+  expect repaired > 0
+}
+
+// What a capacity costs
 
 // A plan's loads take about twice as long as its times, so one in six adds a third to the run.
 fn expect_few_loads() {
