@@ -1,3 +1,4 @@
+import ./fraction as fractions { Fraction }
 import ./old_module { Changes, Express, Loads, OldModule, PlanLoads, Road }
 import ./plan { Buses, Service }
 import ./samples { four_stations, fraction, nat, nats, plan_of, service, trips_of }
@@ -36,13 +37,19 @@ FakeModule is OldModule {
     panic("a Choice is given its old plan")
   }
 
+  // Loads have to add up to the sample's trips, so the fake fills a bus by running fewer of them.
   fn segment_loads(self, _road: Road, _trips: Trips, _services: [Service]) -> PlanLoads {
     fullest = @fullest else panic("a Choice with no capacity doesn't look at loads")
-    tenths = (10.0 * fullest).round().to_int() else panic("a sample's load is small")
     empty = Loads { buses: fraction(1), outbound: nats([0, 0, 0]), inbound: nats([0, 0, 0]) }
-    local = Loads { ..empty, buses: fraction(110, tenths), outbound: nats([10, 11, 10]) }
+    local = Loads { ..empty, buses: buses_carrying(11, fullest), outbound: nats([10, 11, 10]) }
     PlanLoads { parts: nat(1), services: [local, empty] }
   }
+}
+
+// Returns the buses an hour that share these riders at `per_bus` each, which is read to a tenth.
+fn buses_carrying(riders: Int, per_bus: F64) -> Fraction {
+  tenths = (10.0 * per_bus).round().to_int() else panic("a sample's load is small")
+  fraction(riders).divided_by(fraction(tenths, 10))
 }
 
 with OldModule = FakeModule {}
@@ -52,9 +59,13 @@ fn answer_with(changes: [(Int, Int, Int)]) {
   OldModule.exact = changes
 }
 
-fn new_choice() -> Choice {
+// The old plan's express stops at B, which is station 1, and skips C. If its `fullest` bus is
+// given, a bus holds 100 riders, and otherwise there's no capacity.
+fn new_choice(fullest: F64? = none, required: [Size] = []) -> Choice {
   answer_with([])
-  Choice.new(sample(), any_plan(), 60)
+  OldModule.fullest = fullest
+  capacity: Capacity? = if fullest is none { none } else { 100 }
+  Choice.new(sample(), any_plan(), 60, capacity, required)
 }
 
 fn Choice.adopts(edit self, changes: [(Int, Int, Int)], express: Str = "x..x") -> Bool {
@@ -62,6 +73,11 @@ fn Choice.adopts(edit self, changes: [(Int, Int, Int)], express: Str = "x..x") -
   candidate = Estimate.of(sample(), plan_of([service("xxxx", 3), service(express, 2)]))
   _ = @consider(candidate)
   @adopted == candidate
+}
+
+fn Choice.adopts_carrying(edit self, fullest: F64, changes: [(Int, Int, Int)]) -> Bool {
+  OldModule.fullest = fullest
+  @adopts(changes)
 }
 
 test "a journey may worsen by exactly the limit, and no more" {
@@ -118,33 +134,21 @@ test "a plan that only seems to save time is refused" {
   expect choice.adopted == choice.baseline
 }
 
-// A bus holds 100 riders, and the old plan's fullest carries this many.
-fn crowded_choice(fullest: F64) -> Choice {
-  answer_with([])
-  OldModule.fullest = fullest
-  Choice.new(sample(), any_plan(), 60, 100)
-}
-
-fn Choice.adopts_carrying(edit self, fullest: F64, changes: [(Int, Int, Int)]) -> Bool {
-  OldModule.fullest = fullest
-  @adopts(changes)
-}
-
 test "if the old plan fits, so must a new one, in whole riders" {
-  var choice = crowded_choice(90.0)
+  var choice = new_choice(fullest: 90.0)
   expect not choice.adopts_carrying(100.6, [(0, 3, -9000)])
   expect choice.adopts_carrying(100.4, [(0, 3, -1000)])
 }
 
 test "among plans that fit, spare room counts for nothing" {
-  var choice = crowded_choice(90.0)
+  var choice = new_choice(fullest: 90.0)
   expect choice.adopts_carrying(95.0, [(0, 3, -2000)])
   expect not choice.adopts_carrying(10.0, [(0, 3, -1000)])
   expect choice.adopts_carrying(100.0, [(0, 3, -3000)])
 }
 
 test "less overfill beats less time, and time settles a tie" {
-  var choice = crowded_choice(120.0)
+  var choice = new_choice(fullest: 120.0)
   expect not choice.adopts_carrying(121.0, [(0, 3, -9000)])
   expect choice.adopts_carrying(120.0, [(0, 3, -8000)])
   expect choice.adopts_carrying(110.0, [(0, 3, -2000)])
@@ -154,14 +158,14 @@ test "less overfill beats less time, and time settles a tie" {
 }
 
 test "a plan that fits still has to save time and keep the limit" {
-  var choice = crowded_choice(120.0)
+  var choice = new_choice(fullest: 120.0)
   expect not choice.adopts_carrying(50.0, [(0, 3, 1)])
   expect not choice.adopts_carrying(50.0, [])
   expect not choice.adopts_carrying(50.0, [(0, 3, -50_000), (1, 2, 60_001)])
 }
 
 test "a plan that only seems to keep the rules gets no credit for fitting" {
-  var choice = crowded_choice(120.0)
+  var choice = new_choice(fullest: 120.0)
   OldModule.fullest = 50.0
   OldModule.rounded = [(0, 3, -6001), (1, 2, 60_000)]
   (gain, loss) = each((-6000, 60_000), (-6001, 60_001))
@@ -171,15 +175,8 @@ test "a plan that only seems to keep the rules gets no credit for fitting" {
   expect choice.adopted == choice.baseline
 }
 
-// The old plan's express stops at B, which is station 1, and skips C.
-fn choice_requiring(required: [Size], capacity: Capacity? = none) -> Choice {
-  answer_with([])
-  Choice.new(sample(), any_plan(), 60, capacity, required)
-}
-
 test "a plan that skips a required stop is refused, however fast it is and however well it fits" {
-  OldModule.fullest = 120.0
-  var choice = choice_requiring([1, 2], each(none, Capacity.of(100)))
+  var choice = new_choice(fullest: each(none, some(120.0)), required: [1, 2])
   OldModule.fullest = 50.0
   for express in ["x..x", "xx.x", "x.xx"] { expect not choice.adopts([(0, 3, -9000)], express) }
 
@@ -188,8 +185,7 @@ test "a plan that skips a required stop is refused, however fast it is and howev
 }
 
 test "a required stop excuses no loss of time, broken limit or added overfill" {
-  OldModule.fullest = 120.0
-  var choice = choice_requiring([2], 100)
+  var choice = new_choice(fullest: 120.0, required: [2])
   expect not choice.adopts([(1, 2, 1)], "x.xx")
   expect not choice.adopts([(0, 3, -50_000), (1, 2, 60_001)], "x.xx")
 
@@ -198,15 +194,14 @@ test "a required stop excuses no loss of time, broken limit or added overfill" {
 }
 
 test "a tie is enough only against an old plan that skips a required stop" {
-  OldModule.fullest = 120.0
   station = each(1, 2)
-  var choice = choice_requiring([station], each(none, Capacity.of(100)))
+  var choice = new_choice(fullest: each(none, some(120.0)), required: [station])
   expect choice.adopts([], "xxxx") == (station == 2)
   expect not choice.adopts([], "x.xx")
 }
 
 test "a plan that only seems to tie is refused, though it makes a required stop" {
-  var choice = choice_requiring([2])
+  var choice = new_choice(required: [2])
   OldModule.exact = [(1, 2, 1)]
   _ = choice.consider(Estimate.of(sample(), plan_of([service("xxxx", 3), service("x.xx", 2)])))
   expect choice.adopted == choice.baseline
