@@ -57,13 +57,10 @@ def journey_times(road, plan):
 
 
 def segment_loads(road, trips, plan):
-    """Returns each service's (outbound, inbound) riders an hour from each station s to s + 1."""
-    parts, loads = exact_segment_loads(road, trips, plan)
-    return [tuple([load / parts for load in way] for way in ways) for ways in loads]
+    """Returns parts, and each service's (outbound, inbound) loads an hour from each station s to s + 1.
 
-
-def exact_segment_loads(road, trips, plan):
-    """Returns how many parts a rider is cut into, and segment_loads as whole numbers of those parts."""
+    Services share riders, so to keep the loads exact, each is a whole number of 1/parts of a rider.
+    """
     period, timetables = _timetables(road, plan)
     count = len(road.running) + 1
     journeys = [(a, b, *_choose(period, timetables, a, b)) for a, b in combinations(range(count), 2)]

@@ -4,8 +4,7 @@ import unittest
 from collections import Counter
 from fractions import Fraction
 
-from express_plan import NoService, Road, Service, buses_an_hour, busiest_stations_plan, exact_segment_loads
-from express_plan import journey_times, segment_loads
+from express_plan import NoService, Road, Service, buses_an_hour, busiest_stations_plan, journey_times, segment_loads
 
 # A local's round trip takes 2 * (300 + 2 * 50 + 100) = 1000 s, and a nonstop bus's takes 800 s.
 ROAD = Road(running=[100, 100, 100], dwell=50, layover=100)
@@ -32,6 +31,11 @@ def idle_case(rng):
     road, trips, plan = random_case(rng)
     plan.insert(rng.randint(0, len(plan)), Service(rng.choice(plan).stops, 0))
     return road, trips, plan
+
+
+def loads_in_riders(road, trips, plan):
+    parts, loads = segment_loads(road, trips, plan)
+    return [tuple([Fraction(load, parts) for load in way] for way in ways) for ways in loads]
 
 
 # What follows is a slow model of the estimator, in exact fractions. It shares no code with it.
@@ -117,7 +121,7 @@ class Estimator(unittest.TestCase):
         trips = no_trips(4)
         trips[0][3], trips[2][1] = 90, 7
         self.assertAlmostEqual(journey_times(ROAD, plan)[0][3], 50 + 300)
-        self.assertEqual(segment_loads(ROAD, trips, plan), [([0, 0, 0], [0, 7, 0]), ([90, 90, 90], [0, 0, 0])])
+        self.assertEqual(loads_in_riders(ROAD, trips, plan), [([0, 0, 0], [0, 7, 0]), ([90, 90, 90], [0, 0, 0])])
 
     def test_a_service_with_no_buses_carries_nobody(self):
         with self.assertRaises(NoService):
@@ -143,26 +147,26 @@ class Estimator(unittest.TestCase):
         rng = random.Random(2)
         for _ in range(200):
             road, trips, plan = random_case(rng)
-            loads = segment_loads(road, trips, plan)
+            loads = loads_in_riders(road, trips, plan)
             for segment in range(len(road.running)):
                 crossing = list(itertools.product(range(segment + 1), range(segment + 1, len(trips))))
-                self.assertAlmostEqual(sum(out[segment] for out, _ in loads), sum(trips[a][b] for a, b in crossing))
-                self.assertAlmostEqual(sum(back[segment] for _, back in loads), sum(trips[b][a] for a, b in crossing))
+                self.assertEqual(sum(out[segment] for out, _ in loads), sum(trips[a][b] for a, b in crossing))
+                self.assertEqual(sum(back[segment] for _, back in loads), sum(trips[b][a] for a, b in crossing))
 
 
 class Loads(unittest.TestCase):
     def assert_loads_match_the_model(self, road, trips, plan):
-        (parts, loads), expected = exact_segment_loads(road, trips, plan), riders_on_board(road, trips, plan)
+        loads, expected = loads_in_riders(road, trips, plan), riders_on_board(road, trips, plan)
         for number, segment in itertools.product(range(len(plan)), range(len(road.running))):
             outbound, inbound = loads[number]
-            self.assertEqual(Fraction(outbound[segment], parts), expected[number, segment, segment + 1])
-            self.assertEqual(Fraction(inbound[segment], parts), expected[number, segment + 1, segment])
+            self.assertEqual(outbound[segment], expected[number, segment, segment + 1])
+            self.assertEqual(inbound[segment], expected[number, segment + 1, segment])
 
     def test_riders_divide_as_the_buses_come_in_both_directions(self):
         trips = no_trips(4)
         trips[0][3], trips[3][0] = 90, 30
-        loads = segment_loads(ROAD, trips, [Service(EVERYWHERE, 5), Service(NONSTOP, 2)])
-        self.assertEqual([[round(way[1], 6) for way in service] for service in loads], [[60, 20], [30, 10]])
+        loads = loads_in_riders(ROAD, trips, [Service(EVERYWHERE, 5), Service(NONSTOP, 2)])
+        self.assertEqual([[way[1] for way in service] for service in loads], [[60, 20], [30, 10]])
 
     def test_each_service_carries_its_share_of_each_trip(self):
         rng = random.Random(4)
@@ -174,7 +178,7 @@ class Loads(unittest.TestCase):
     def test_nobody_boards_a_slower_service_that_only_ties(self):
         road, trips = Road([100, 100], dwell=60, layover=100), no_trips(3)
         trips[0][2] = 1000
-        loads = segment_loads(road, trips, [Service([True, True, True], 10), Service([True, False, True], 5)])
+        loads = loads_in_riders(road, trips, [Service([True, True, True], 10), Service([True, False, True], 5)])
         self.assertEqual(loads, [([0, 0], [0, 0]), ([1000, 1000], [0, 0])])
 
     # Planners give round numbers, which tie far more often than random ones do.

@@ -26,7 +26,7 @@ def journey_changes(road, before, after):
 
 
 def segment_loads(road, trips, services):
-    parts, loads = express_plan.exact_segment_loads(_road(road), trips, _plan(services))
+    parts, loads = express_plan.segment_loads(_road(road), trips, _plan(services))
     frequencies = express_plan.buses_an_hour(_exact_road(road), _plan(services))
     buses = [stet.Fraction(frequency.numerator, frequency.denominator) for frequency in frequencies]
     return PlanLoads(parts, [Loads(an_hour, outbound, inbound) for an_hour, (outbound, inbound) in zip(buses, loads)])
@@ -37,6 +37,11 @@ def _road(road):
 
 
 def _exact_road(road):
+    """Returns a road for which the old module gives times and buses an hour as Fractions, not floats.
+
+    The layover is part of every round trip, so making it a Fraction makes each division exact.
+    That's much slower. Loads don't need it, since they're whole numbers.
+    """
     return _road(road)._replace(layover=Fraction(road.layover))
 
 
