@@ -1,5 +1,5 @@
 import ./fraction as fractions { Fraction }
-import ./old_module { Changes, Express, Loads, OldModule, PlanLoads, Road }
+import ./old_module { Changes, Express, ExactServiceLoads, OldModule, ExactPlanLoads, Road }
 import ./plan { Buses, Service }
 import ./samples { four_stations, fraction, nat, nats, plan_of, service, trips_of }
 
@@ -38,11 +38,21 @@ FakeModule is OldModule {
   }
 
   // Loads have to add up to the sample's trips, so the fake fills a bus by running fewer of them.
-  fn segment_loads(self, _road: Road, _trips: Trips, _services: [Service]) -> PlanLoads {
+  fn segment_loads(self, _road: Road, _trips: Trips, _services: [Service]) -> ExactPlanLoads {
     fullest = @fullest else panic("a Choice with no capacity doesn't look at loads")
-    empty = Loads { buses: fraction(1), outbound: nats([0, 0, 0]), inbound: nats([0, 0, 0]) }
-    local = Loads { ..empty, buses: buses_carrying(11, fullest), outbound: nats([10, 11, 10]) }
-    PlanLoads { parts: nat(1), services: [local, empty] }
+    empty = ExactServiceLoads {
+      buses: fraction(1),
+      outbound: nats([0, 0, 0]),
+      inbound: nats([0, 0, 0]),
+    }
+
+    local = ExactServiceLoads {
+      ..empty,
+      buses: buses_carrying(11, fullest),
+      outbound: nats([10, 11, 10]),
+    }
+
+    ExactPlanLoads { parts: nat(1), services: [local, empty] }
   }
 }
 

@@ -2,7 +2,7 @@
 // here on their way in.
 import big { Nat }
 import ./corridor { Corridor, Trips, is_square }
-import ./old_module { Changes, Express, Loads, OldModule, PlanLoads, Road, Times }
+import ./old_module { Changes, Express, ExactServiceLoads, OldModule, ExactPlanLoads, Road, Times }
 import ./plan { Buses, Plan, Service }
 
 pub table WrongAnswer | message: Str {
@@ -99,7 +99,7 @@ pub fn Comparison.of(corridor: Corridor, before: Plan, after: Plan) -> Compariso
 
 // Returns each service's loads, once it has checked that they account for every rider, and put
 // none where no bus could carry them.
-pub fn segment_loads(corridor: Corridor, plan: Plan) -> PlanLoads {
+pub fn segment_loads(corridor: Corridor, plan: Plan) -> ExactPlanLoads {
   require plan.station_count == corridor.size()
 
   // The loads are the old estimator's, for this plan, this corridor and its trips.
@@ -124,7 +124,7 @@ pub fn segment_loads(corridor: Corridor, plan: Plan) -> PlanLoads {
   }
 
   for number, service in plan.services {
-    if not fits(loads.services[number], service) { fail WrongAnswer.service_loads }
+    if not matches_service(loads.services[number], service) { fail WrongAnswer.service_loads }
   }
 
   for segment in 0..segments {
@@ -134,12 +134,12 @@ pub fn segment_loads(corridor: Corridor, plan: Plan) -> PlanLoads {
   loads
 }
 
-spec fn are_possible(loads: [Loads], plan: Plan) -> Bool {
+spec fn are_possible(loads: [ExactServiceLoads], plan: Plan) -> Bool {
   loads.size == plan.services.size
     and every number, service in plan.services { is_possible(loads[number], service) }
 }
 
-spec fn is_possible(loads: Loads, service: Service) -> Bool {
+spec fn is_possible(loads: ExactServiceLoads, service: Service) -> Bool {
   (loads.buses.numerator.value() > 0) == (service.buses >= 1)
     and could_ride(service, loads.outbound)
     and could_ride(service, loads.inbound)
@@ -157,11 +157,11 @@ spec fn could_ride(service: Service, riders: [Nat]) -> Bool {
     }
 }
 
-spec fn count_every_rider(loads: PlanLoads, trips: Trips) -> Bool {
+spec fn count_every_rider(loads: ExactPlanLoads, trips: Trips) -> Bool {
   every segment in 0..trips.size - 1 { count_segment(loads, trips, segment) }
 }
 
-spec fn count_segment(loads: PlanLoads, trips: Trips, segment: Int) -> Bool {
+spec fn count_segment(loads: ExactPlanLoads, trips: Trips, segment: Int) -> Bool {
   loads.services.sum(one => load_at(one.outbound, segment))
       == loads.parts.value() * outbound_riders(trips, segment)
     and loads.services.sum(one => load_at(one.inbound, segment))
@@ -195,7 +195,8 @@ spec fn trip_count(trips: Trips, from: Int, to: Int) -> Int {
   (trips.get(from) else []).get(to) else 0
 }
 
-fn fits(loads: Loads, service: Service) -> Bool {
+// Says whether these loads are possible with the service's buses and stops.
+fn matches_service(loads: ExactServiceLoads, service: Service) -> Bool {
   require loads.outbound.size == service.stops.size - 1, loads.inbound.size == loads.outbound.size
   claim result == is_possible(loads, service)
 
@@ -212,7 +213,7 @@ fn can_carry(service: Service, riders: [Nat]) -> Bool {
   true
 }
 
-fn segment_adds_up(loads: PlanLoads, corridor: Corridor, segment: Size) -> Bool {
+fn segment_adds_up(loads: ExactPlanLoads, corridor: Corridor, segment: Size) -> Bool {
   require loads.services.all(one => segment < one.outbound.size and segment < one.inbound.size)
   require segment < corridor.size() - 1
   claim result == count_segment(loads, corridor.trips, segment)
@@ -275,10 +276,7 @@ pub fn Estimate.total(self, trips: Trips) -> i128 {
   require is_square(trips, @plan.station_count)
   claim result == passenger_time(trips, @times)
 
-  var total: i128 = 0
-  for from, row in trips { total += total_from(row, @times[from]) }
-
-  total
+  total_by_rider(trips, (from, to) => @times[from][to])
 }
 
 // Returns the most that the second plan adds to that total, which is negative if it saves time.
@@ -286,18 +284,22 @@ pub fn Comparison.total(self, trips: Trips) -> i128 {
   require is_square(trips, @after.station_count)
   claim result == passenger_time(trips, @changes)
 
-  var total: i128 = 0
-  for from, row in trips { total += total_from(row, @changes[from]) }
-
-  total
+  total_by_rider(trips, (from, to) => @changes[from][to])
 }
 
-fn total_from(trips: [u32], times: [Int]) -> i128 {
-  require trips.size == times.size
-  claim result == time_from(trips, times)
+// This takes a function, since Times and Changes are tables of different types.
+fn total_by_rider(trips: Trips, time_of: pure fn(Int, Int) -> Int) -> i128 {
+  claim result == range_list(0, trips.size).sum(from => {
+    range_list(0, trips[from].size).sum(to => Int(trips[from][to]) * time_of(from, to))
+  })
 
   var total: i128 = 0
-  for to, riders in trips { total += i128(riders) * times[to] }
+  for from, row in trips {
+    var from_here: i128 = 0
+    for to, riders in row { from_here += i128(riders) * time_of(from, to) }
+
+    total += from_here
+  }
 
   total
 }

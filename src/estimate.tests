@@ -58,7 +58,7 @@ test "times that leave out a journey are refused" {
   expect Estimate.of(sample(), plan_of([service("xxxx", 5)])) fails :times
 }
 
-fn in_parts(loads: PlanLoads, riders: [Int]) -> List<Nat> {
+fn in_parts(loads: ExactPlanLoads, riders: [Int]) -> List<Nat> {
   nats(riders).map(count => count.mul(loads.parts))
 }
 
@@ -72,14 +72,21 @@ test "riders divide between services as their buses do" {
     == [in_parts(loads, [7, 7, 0]), in_parts(loads, [0, 0, 0])]
 }
 
-fn in_whole_riders(services: [Loads]) -> PlanLoads { PlanLoads { parts: nat(1), services } }
+fn in_whole_riders(services: [ExactServiceLoads]) -> ExactPlanLoads {
+  ExactPlanLoads { parts: nat(1), services }
+}
 
 test "loads that lose a rider, invent one or leave out a segment are refused" {
-  right = Loads { buses: fraction(18), outbound: nats([90, 90, 90]), inbound: nats([7, 7, 0]) }
+  right = ExactServiceLoads {
+    buses: fraction(18),
+    outbound: nats([90, 90, 90]),
+    inbound: nats([7, 7, 0]),
+  }
+
   wrong = each(
-    Loads { ..right, outbound: nats([90, 90, 89]) },
-    Loads { ..right, inbound: nats([7, 7, 1]) },
-    Loads { ..right, inbound: nats([7, 7]) },
+    ExactServiceLoads { ..right, outbound: nats([90, 90, 89]) },
+    ExactServiceLoads { ..right, inbound: nats([7, 7, 1]) },
+    ExactServiceLoads { ..right, inbound: nats([7, 7]) },
   )
 
   OldModule.segment_loads.answer_next(in_whole_riders([wrong]))
@@ -89,26 +96,48 @@ test "loads that lose a rider, invent one or leave out a segment are refused" {
 // Each segment's sum is right in all of these.
 test "loads that a service couldn't carry are refused" {
   plan = plan_of([service("xxxx", 5), service("xx.x", 0), service("x..x", 2)])
-  local = Loads { buses: fraction(18), outbound: nats([60, 60, 60]), inbound: nats([7, 7, 0]) }
-  idle = Loads { buses: fraction(0), outbound: nats([0, 0, 0]), inbound: nats([0, 0, 0]) }
-  express = Loads { ..idle, buses: fraction(9), outbound: nats([30, 30, 30]) }
+  local = ExactServiceLoads {
+    buses: fraction(18),
+    outbound: nats([60, 60, 60]),
+    inbound: nats([7, 7, 0]),
+  }
+
+  idle = ExactServiceLoads {
+    buses: fraction(0),
+    outbound: nats([0, 0, 0]),
+    inbound: nats([0, 0, 0]),
+  }
+
+  express = ExactServiceLoads { ..idle, buses: fraction(9), outbound: nats([30, 30, 30]) }
   OldModule.segment_loads.answer_next(in_whole_riders([local, idle, express]))
   expect segment_loads(sample(), plan).services == [local, idle, express]
 
-  wrong: List<Loads> = each(
+  wrong: List<ExactServiceLoads> = each(
     // Riders are on the service that has no buses.
-    [local, Loads { ..idle, outbound: express.outbound }, Loads { ..idle, buses: fraction(9) }],
-    [Loads { ..local, inbound: idle.inbound }, Loads { ..idle, inbound: local.inbound }, express],
+    [
+      local,
+      ExactServiceLoads { ..idle, outbound: express.outbound },
+      ExactServiceLoads { ..idle, buses: fraction(9) },
+    ],
+    [
+      ExactServiceLoads { ..local, inbound: idle.inbound },
+      ExactServiceLoads { ..idle, inbound: local.inbound },
+      express,
+    ],
     // Riders get on or off the express where it doesn't stop.
     [
-      Loads { ..local, outbound: nats([61, 60, 60]) },
+      ExactServiceLoads { ..local, outbound: nats([61, 60, 60]) },
       idle,
-      Loads { ..express, outbound: nats([29, 30, 30]) },
+      ExactServiceLoads { ..express, outbound: nats([29, 30, 30]) },
     ],
-    [Loads { ..local, inbound: idle.inbound }, idle, Loads { ..express, inbound: local.inbound }],
+    [
+      ExactServiceLoads { ..local, inbound: idle.inbound },
+      idle,
+      ExactServiceLoads { ..express, inbound: local.inbound },
+    ],
     // Buses come that the service doesn't have, or its own never come.
-    [local, Loads { ..idle, buses: fraction(9) }, express],
-    [local, idle, Loads { ..express, buses: fraction(0) }],
+    [local, ExactServiceLoads { ..idle, buses: fraction(9) }, express],
+    [local, idle, ExactServiceLoads { ..express, buses: fraction(0) }],
   )
 
   OldModule.segment_loads.answer_next(in_whole_riders(wrong))

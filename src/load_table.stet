@@ -4,7 +4,7 @@ import big { Nat }
 import ./corridor { Corridor }
 import ./estimate { segment_loads }
 import ./fraction { Denominator, Fraction, rounds_to }
-import ./old_module { Loads }
+import ./old_module { ExactServiceLoads }
 import ./plan { Buses, Plan }
 
 // With the largest counts and times that are allowed, the riders on one bus don't fit in an Int.
@@ -13,11 +13,12 @@ pub type Riders = i128
 // The most riders that one bus holds.
 pub type Capacity = Int where it >= 1
 
-// What one service carries on one segment, in an hour and on each bus.
-pub data Load { riders: Riders, per_bus: Riders, exact_per_bus: Fraction }
+// What one service carries on one segment, in an hour and on each bus, in whole riders. The exact
+// figure is kept only to work out how many buses are needed.
+pub data RoundedLoad { riders: Riders, per_bus: Riders, exact_per_bus: Fraction }
 
 // One service's loads, with a row for each segment of a round trip.
-pub data Column { service: Size, buses: Buses, loads: List<Load> }
+pub data Column { service: Size, buses: Buses, loads: List<RoundedLoad> }
   where buses >= 1 and not loads.is_empty()
 
 // It has a column for each service that has buses. Only `LoadTable.of` makes one, so a plan can't
@@ -75,7 +76,7 @@ pub fn Column.buses_needed(self, capacity: Capacity) -> i128 {
   needs[busiest]
 }
 
-fn Load.buses_needed(self, buses: Buses, capacity: Capacity) -> i128 {
+fn RoundedLoad.buses_needed(self, buses: Buses, capacity: Capacity) -> i128 {
   require buses >= 1
   claim is_fewest(self, buses, result, capacity)
 
@@ -90,7 +91,7 @@ fn Load.buses_needed(self, buses: Buses, capacity: Capacity) -> i128 {
   @exact_per_bus.divided_by(overfills_one).floor() + 1
 }
 
-spec fn is_fewest(load: Load, buses: Int, fewest: Int, capacity: Int) -> Bool {
+spec fn is_fewest(load: RoundedLoad, buses: Int, fewest: Int, capacity: Int) -> Bool {
   fewest >= 0
     and would_fit(load, buses, fewest, capacity)
     and (fewest == 0 or not would_fit(load, buses, fewest - 1, capacity))
@@ -98,7 +99,7 @@ spec fn is_fewest(load: Load, buses: Int, fewest: Int, capacity: Int) -> Bool {
 
 // With `other` buses in place of `buses`, the load per bus would be under the capacity plus a half,
 // and so would round to no more than the capacity.
-spec fn would_fit(load: Load, buses: Int, other: Int, capacity: Int) -> Bool {
+spec fn would_fit(load: RoundedLoad, buses: Int, other: Int, capacity: Int) -> Bool {
   riders = load.exact_per_bus.numerator.value() * buses
   riders == 0 or 2 * riders < (2 * capacity + 1) * load.exact_per_bus.denominator.value() * other
 }
@@ -128,30 +129,32 @@ pub fn LoadTable.overfill(self, capacity: Capacity) -> Riders {
   max(@fullest(), capacity) - capacity
 }
 
-fn round_trip(loads: Loads, parts: Denominator) -> List<Load> {
+fn round_trip(loads: ExactServiceLoads, parts: Denominator) -> List<RoundedLoad> {
   require not loads.buses.is_zero()
   claim is_round_trip(result, loads, parts)
 
-  (loads.outbound + loads.inbound.reversed()).map(carried => Load.of(carried, parts, loads.buses))
+  (loads.outbound + loads.inbound.reversed()).map(
+    carried => RoundedLoad.of(carried, parts, loads.buses)
+  )
 }
 
-spec fn is_round_trip(rows: [Load], loads: Loads, parts: Nat) -> Bool {
+spec fn is_round_trip(rows: [RoundedLoad], loads: ExactServiceLoads, parts: Nat) -> Bool {
   exact = loads.outbound + loads.inbound.reversed()
   rows.size == exact.size
     and every at, row in rows { is_load_of(row, exact[at], parts, loads.buses) }
 }
 
-fn Load.of(carried: Nat, parts: Denominator, buses: Fraction) -> Load {
+fn RoundedLoad.of(carried: Nat, parts: Denominator, buses: Fraction) -> RoundedLoad {
   require not buses.is_zero()
   claim is_load_of(result, carried, parts, buses)
 
   riders = Fraction { numerator: carried, denominator: parts }
   exact_per_bus = riders.divided_by(buses)
-  Load { riders: riders.rounded(), per_bus: exact_per_bus.rounded(), exact_per_bus }
+  RoundedLoad { riders: riders.rounded(), per_bus: exact_per_bus.rounded(), exact_per_bus }
 }
 
 // Each figure is the exact load, rounded to the nearest rider, with halves up.
-spec fn is_load_of(load: Load, carried: Nat, parts: Nat, buses: Fraction) -> Bool {
+spec fn is_load_of(load: RoundedLoad, carried: Nat, parts: Nat, buses: Fraction) -> Bool {
   exact = load.exact_per_bus
   exact.numerator.value() == carried.value() * buses.denominator.value()
     and exact.denominator.value() == parts.value() * buses.numerator.value()

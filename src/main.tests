@@ -1,7 +1,7 @@
 // These tests run the real main, and the real Python, on a simulated machine. Those that spell out
 // a whole report are in whole_reports/.
 import server/scenarios { CommandResult, run_command }
-import ./old_module { OldModule, PlanLoads }
+import ./old_module { OldModule, ExactPlanLoads }
 import ./samples { nat }
 
 // The text of a planner's two files.
@@ -290,7 +290,7 @@ test "a wrong answer from the old module ends the run with no report" with scena
 
 test "wrong loads end the run with no report, though the plan is chosen" with scenarios {
   with_files(through_riders, () => {
-    OldModule.segment_loads.answer_next(PlanLoads { parts: nat(1), services: [] })
+    OldModule.segment_loads.answer_next(ExactPlanLoads { parts: nat(1), services: [] })
     expect run_with("{round_times} --fleet 9 --express 2:4 --limit 0") == CommandResult {
       exit_code: 1,
       stderr: "express-stops: the old module's loads don't add up to the trips\n",

@@ -5,7 +5,7 @@ from fractions import Fraction
 
 import express_plan
 import stet
-from stet import Loads, PlanLoads, Service
+from stet import ExactPlanLoads, ExactServiceLoads, Service
 
 
 def busiest_stations_plan(trips, fleet, expresses):
@@ -29,7 +29,7 @@ def segment_loads(road, trips, services):
     parts, loads = express_plan.segment_loads(_road(road), trips, _plan(services))
     frequencies = express_plan.buses_an_hour(_exact_road(road), _plan(services))
     buses = [stet.Fraction(frequency.numerator, frequency.denominator) for frequency in frequencies]
-    return PlanLoads(parts, [Loads(an_hour, outbound, inbound) for an_hour, (outbound, inbound) in zip(buses, loads)])
+    return ExactPlanLoads(parts, [ExactServiceLoads(an_hour, *both_ways) for an_hour, both_ways in zip(buses, loads)])
 
 
 def _road(road):

@@ -33,15 +33,16 @@ pub Express is FromText {
 }
 
 // One service's buses an hour each way, and its riders an hour between each station and the next.
-pub data Loads { buses: Fraction, outbound: List<Nat>, inbound: List<Nat> }
+// The riders are counted in the `parts` of their plan.
+pub data ExactServiceLoads { buses: Fraction, outbound: List<Nat>, inbound: List<Nat> }
 
-// Services share riders, so their loads are counted in parts, and `parts` of them make one rider.
-// That keeps every load exact.
-pub data PlanLoads { parts: Denominator, services: List<Loads> }
+// A whole plan's loads, before a LoadTable rounds them. Services share riders, so to stay exact,
+// loads are counted in parts, and `parts` of them make one rider.
+pub data ExactPlanLoads { parts: Denominator, services: List<ExactServiceLoads> }
 
 pub port OldModule {
   busiest_stations_plan(trips: Trips, fleet: Buses, expresses: [Express]) readonly -> List<Service>
   journey_times(road: Road, services: [Service]) readonly -> Times
   journey_changes(road: Road, before: [Service], after: [Service]) readonly -> Changes
-  segment_loads(road: Road, trips: Trips, services: [Service]) readonly -> PlanLoads
+  segment_loads(road: Road, trips: Trips, services: [Service]) readonly -> ExactPlanLoads
 }

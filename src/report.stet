@@ -2,7 +2,7 @@
 import unicode { Align }
 import ./choice { Choice }
 import ./journeys { Journey, changed_journeys }
-import ./load_table { Capacity, Load, LoadTable, Riders, carries_at_most }
+import ./load_table { Capacity, RoundedLoad, LoadTable, Riders, carries_at_most }
 import ./plan { Plan, Service }
 
 pub fn render(choice: Choice) -> Text {
@@ -196,7 +196,7 @@ fn segment_names(names: [Text]) -> List<Text> {
   List.filled_by(passed.size - 1, at => "{passed[at]} > {passed[at + 1]}")
 }
 
-fn load_cells(load: Load, capacity: Capacity?) -> List<Text> {
+fn load_cells(load: RoundedLoad, capacity: Capacity?) -> List<Text> {
   ["{load.riders}", per_bus_cell(load.per_bus, capacity)]
 }
 
