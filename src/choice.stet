@@ -1,9 +1,10 @@
 // The rules for adopting a plan. The search may propose anything, since only a Choice decides.
 import ./corridor { Corridor, Seconds, Trips }
 import ./estimate { Comparison, Estimate, passenger_time }
-import ./load_table { Capacity, LoadTable, Riders, carries_at_most }
+import ./load_table { Capacity, LoadTable, carries_at_most }
 import ./old_module { Times }
 import ./plan { Plan, makes_stops }
+import ./score { Overfill, Score }
 
 // What a bus holds, and both plans' loads to judge by it.
 pub data Crowding { capacity: Capacity, baseline: LoadTable, adopted: LoadTable }
@@ -81,25 +82,6 @@ spec fn is_within_limit(before: Times, after: Times, limit: Int) -> Bool {
   }
 }
 
-// How good a plan is. Lower is better, and the fields count in this order.
-pub data Score {
-  excess: i128,  // how far journeys go beyond the limit, added up, in milliseconds
-
-  // A plan that breaks a rule on times or stops ranks last, however well it fits.
-  is_allowed: Bool = false,
-
-  // Loads are slow to work out, so this is none until it matters. Till then the plan is taken to
-  // fit.
-  overfill: Riders? = none,
-  total: i128,  // passenger time, in milliseconds
-}
-
-pub fn Score.beats(self, other: Score) -> Bool { @rank() < other.rank() }
-
-fn Score.rank(self) -> (i128, Riders, i128) {
-  (@excess, if @is_allowed { @overfill else 0 } else { i128.max_value() }, @total)
-}
-
 pub fn Choice.new(
   corridor: Corridor,
   old_plan: Plan,
@@ -167,55 +149,60 @@ pub fn Choice.consider(edit self, take candidate: Estimate) -> Score {
 
   claim if fails { @adopted == old @adopted }
 
-  by_time = Score {
-    excess: excess(@baseline, candidate, @limit),
-    total: candidate.total(@corridor.trips),
-  }
-
-  most_time = @baseline.total(@corridor.trips) - @least_saving()
-  if by_time.excess != 0 or by_time.total > most_time { return by_time }
-  if candidate.plan.skips_any(@required) { return by_time }
-
-  at_best = Score { ..by_time, is_allowed: true }
-  if not @prefers(at_best) { return at_best }
+  // Each step is slower than the one before, so it's only taken for a plan that could still win.
+  by_times = @score_by_times(candidate)
+  if not @prefers(by_times) { return by_times }
 
   crowding = @crowding_with(candidate.plan)
-  score = Score { ..at_best, overfill: overfill(crowding) }
-  if not @prefers(score) { return score }
+  with_loads = Score { ..by_times, overfill: overfill(crowding) }
+  if not @prefers(with_loads) { return with_loads }
 
   exact = Comparison.of(@corridor, @baseline.plan, candidate.plan)
   match @settle(candidate, crowding, exact) {
-    :adopted => score
-    :too_slow => by_time
-    :over_limit => Score { ..by_time, excess: 1 }  // It's over by less than a millisecond.
+    :adopted => with_loads
+    :refused(hidden_excess) => Score { ..by_times, excess: hidden_excess, is_refused: true }
+  }
+}
+
+// Judges the candidate against the old plan, by its stops and its rounded times.
+fn Choice.score_by_times(self, candidate: Estimate) -> Score {
+  require candidate.plan.station_count == @corridor.size()
+  claim result.is_refused != seems_allowed(self, candidate)
+
+  over_limit = excess(@baseline, candidate, @limit)
+  total = candidate.total(@corridor.trips)
+  is_refused = over_limit != 0
+    or not @beats_on_time(total - @baseline.total(@corridor.trips), @baseline.plan)
+    or candidate.plan.skips_any(@required)
+  Score {
+    excess: over_limit,
+    is_refused,
+    overfill: if @crowding is none { :no_capacity } else { :pending },
+    total,
   }
 }
 
 // Says whether a plan with this score is better than the best so far.
 fn Choice.prefers(self, score: Score) -> Bool {
-  best = Score {
-    excess: 0,
-    is_allowed: true,
-    overfill: overfill(@crowding),
-    total: @adopted.total(@corridor.trips),
-  }
+  if score.is_refused { return false }
 
-  score.beats(best) or (score.rank() == best.rank() and @adopted.plan.skips_any(@required))
+  added_overfill = score.overfill.at_best() - overfill(@crowding).at_best()
+  if added_overfill != 0 { return added_overfill < 0 }
+  @beats_on_time(score.total - @adopted.total(@corridor.trips), @adopted.plan)
 }
 
-// Returns none if there's no capacity.
-pub fn Choice.overfill_of(self, plan: Plan) -> Riders? {
+// Says whether a plan that adds this much passenger time to a rival's beats it. It has to save
+// some, but a tie is enough if the rival skips a required stop, which only the old plan can.
+fn Choice.beats_on_time(self, added_time: i128, rival: Plan) -> Bool {
+  claim result == is_fast_enough(added_time, makes_stops(rival, @required))
+
+  added_time < 0 or (added_time == 0 and rival.skips_any(@required))
+}
+
+pub fn Choice.overfill_of(self, plan: Plan) -> Overfill {
   require plan.station_count == @corridor.size()
 
   overfill(@crowding_with(plan))
-}
-
-// Returns the milliseconds that a new plan has to save. If the old plan skips a required stop, it's
-// enough to tie with it.
-fn Choice.least_saving(self) -> Int {
-  claim result == if makes_stops(@baseline.plan, @required) { 1 } else { 0 }
-
-  if @baseline.plan.skips_any(@required) { 0 } else { 1 }
 }
 
 // Returns what `crowding` would be if this plan were adopted.
@@ -235,11 +222,13 @@ spec fn is_crowding_with(choice: Choice, plan: Plan, crowding: Crowding?) -> Boo
     and next.adopted.plan == plan
 }
 
-fn overfill(crowding: Crowding?) -> Riders? {
-  crowding.map(known => known.adopted.overfill(known.capacity))
+fn overfill(crowding: Crowding?) -> Overfill {
+  loads = crowding else return :no_capacity
+  :known(loads.adopted.overfill(loads.capacity))
 }
 
-type Verdict = adopted | too_slow | over_limit
+// A refusal has the excess that rounding hid. A fraction of a millisecond counts as 1.
+type Verdict = adopted | refused(i128)
 
 // Adopts the candidate if it keeps the rules exactly too.
 fn Choice.settle(
@@ -257,8 +246,8 @@ fn Choice.settle(
   claim has_same_terms(self, old self)
   claim @adopted == old (if is_allowed(self, exact) { candidate } else { @adopted })
 
-  if exact.changes.any(row => row.any(change => change > 1000 * Int(@limit))) { return :over_limit }
-  if exact.total(@corridor.trips) > -@least_saving() { return :too_slow }
+  if exact.changes.any(row => row.any(change => change > 1000 * Int(@limit))) { return :refused(1) }
+  if not @beats_on_time(exact.total(@corridor.trips), @baseline.plan) { return :refused(0) }
 
   @adopted = candidate
   @crowding = crowding

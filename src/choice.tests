@@ -105,7 +105,7 @@ test "a gain on one journey doesn't make up for too large a loss on another" {
   var choice = new_choice()
   answer_with([(0, 3, -90_000), (1, 2, 61_000), (3, 0, 62_000)])
   expect choice.consider(Estimate.of(sample(), any_plan()))
-    == Score { excess: 3000, total: 261_000 }
+    == Score { excess: 3000, is_refused: true, overfill: :no_capacity, total: 261_000 }
   expect choice.adopted == choice.baseline
 }
 
@@ -181,7 +181,7 @@ test "a plan that only seems to keep the rules gets no credit for fitting" {
   (gain, loss) = each((-6000, 60_000), (-6001, 60_001))
   OldModule.exact = [(0, 3, gain), (1, 2, loss)]
   score = choice.consider(Estimate.of(sample(), any_plan()))
-  expect not score.is_allowed and score.overfill is none
+  expect score.is_refused and score.overfill == :pending
   expect choice.adopted == choice.baseline
 }
 

@@ -3,11 +3,12 @@
 // break the limit, since the Choice won't adopt those. Then it tries every plan if there are few,
 // or else searches some more with a softer limit.
 import random
-import ./choice { Choice, Score, has_same_terms }
+import ./choice { Choice, has_same_terms }
 import ./estimate { Estimate }
 import ./moves { Move, every_plan, simple_moves, skippable_stations, tidied, trades, with_stops }
 import ./old_module { OldModule }
 import ./plan { Plan, Service }
+import ./score { Score }
 
 // The seed is fixed, so that the same input always gives the same plan.
 const seed = 1
@@ -40,7 +41,7 @@ fn Rules.prefers(self, one: Score, other: Score) -> Bool {
 }
 
 fn Prices.cost(self, score: Score) -> F64 {
-  F64(score.total) + @excess * F64(score.excess) + @overfill * F64(score.overfill else 0)
+  F64(score.total) + @excess * F64(score.excess) + @overfill * F64(score.overfill.at_best())
 }
 
 pub fn improve(take choice: Choice, restarts: Size) -> Choice {
@@ -122,8 +123,8 @@ fn Search.visit(edit self, take services: List<Service>) -> Position? {
 }
 
 fn Search.remember(edit self, take services: List<Service>, score: Score) {
-  if score.overfill is some(riders) and riders > 0 { @is_crowded = true }
-  @effort += if score.overfill is none { 1 } else { 3 }
+  if score.overfill.at_best() > 0 { @is_crowded = true }
+  @effort += if score.overfill is :known(_) { 3 } else { 1 }
   @scores[services] = score
 }
 
@@ -142,8 +143,8 @@ fn Search.with_overfill(edit self, take position: Position, rules: Rules) -> Pos
   claim has_same_terms(@choice, old @choice)
   claim before OldModule.segment_loads(_, _, _) { old @choice.capacity() is not none }
 
-  if @choice.capacity() is none or position.score.overfill is not none { return position }
-  if rules is :strict and not position.score.is_allowed { return position }
+  if position.score.overfill is not :pending { return position }
+  if rules is :strict and position.score.is_refused { return position }
 
   plan = @checked(tidied(position.services)) else panic("a position is a plan")
   position.score.overfill = @choice.overfill_of(plan)
