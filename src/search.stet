@@ -8,7 +8,7 @@ import ./estimate { Estimate }
 import ./moves { Move, every_plan, simple_moves, skippable_stations, tidied, trades, with_stops }
 import ./old_module { OldModule }
 import ./plan { Plan, Service }
-import ./score { Score }
+import ./score { Overfill, Score }
 
 // The seed is fixed, so that the same input always gives the same plan.
 const seed = 1
@@ -20,20 +20,38 @@ type Search {
   choice: Choice,
   scores: Map<List<Service>, Score>,  // of each plan that has been estimated
   rng: random.Rng,
-  is_crowded: Bool,  // whether any plan has been found to be overfull
-  effort: Int = 0,   // roughly the work so far, where estimating one plan's times is 1
+  tally: Tally,
+}
+
+// What scoring plans has cost so far, and what it has shown.
+type Tally {
+  effort: Int = 0,  // a count and not a time, so that it's the same on every machine
+  has_seen_overfill: Bool,
+}
+
+// A plan's loads take about twice as long to work out as its times.
+const effort_of_times = 1
+const effort_of_loads = 2
+
+// Counts a score that's new, or that has just been given its overfill.
+fn Tally.count(edit self, overfill: Overfill) {
+  @effort += effort_of_times
+  if overfill is :known(riders) {
+    @effort += effort_of_loads
+    if riders > 0 { @has_seen_overfill = true }
+  }
 }
 
 // Where the search stands.
 data Position { services: List<Service>, score: Score }
 
 // How a descent treats the limit and the capacity. Soft ones may be broken, at a price.
-type Rules = strict | soft(Prices)
+type Ranking = strict | soft(Prices)
 
 // What a millisecond of excess and a rider of overfill each count as, in passenger time.
 data Prices { excess: F64, overfill: F64 }
 
-fn Rules.prefers(self, one: Score, other: Score) -> Bool {
+fn Ranking.prefers(self, one: Score, other: Score) -> Bool {
   match self {
     :strict => one.beats(other)
     :soft(prices) => prices.cost(one) < prices.cost(other)
@@ -64,8 +82,8 @@ pub fn improve(take choice: Choice, restarts: Size) -> Choice {
   skippable = skippable_stations(start.station_count, choice.required)
   simple = simple_moves(start.services.size, skippable, start.fleet)
   every_move = simple + trades(start.services.size, skippable)
-  is_crowded = choice.crowding is some(loads) and loads.baseline.overfill(loads.capacity) > 0
-  var search = Search { choice, scores: Map(), rng: random.new(seed), is_crowded }
+  has_seen_overfill = choice.crowding is some(loads) and loads.baseline.overfill(loads.capacity) > 0
+  var search = Search { choice, scores: Map(), rng: random.new(seed), tally: Tally { has_seen_overfill } }
   var best = search.visit(with_stops(start.services, search.choice.required))
     else panic("adding stops to a plan and tidying it leaves a plan")
   best = search.descend(search.descend(best, simple), every_move)
@@ -92,16 +110,16 @@ pub fn improve(take choice: Choice, restarts: Size) -> Choice {
   }
 
   // These restarts cost more, so they stop in time to keep the run under twice as long.
-  most_effort = search.effort * 5 / 3
+  most_effort = search.tally.effort * 5 / 3
   for _ in 0..restarts {
     invariant has_same_terms(search.choice, old choice)
 
-    if search.effort >= most_effort { break }
+    if search.tally.effort >= most_effort { break }
     shaken = search.shake(best, simple, 2 + simple.size / 5)
     end = search.descend(search.tighten(shaken, simple), simple)
 
     // A soft descent may pass the best plan on its way, and not come back to it.
-    found = search.new_plan() else end
+    found = search.adopted_position() else end
     if found.score.beats(best.score) { best = search.descend(found, every_move) }
   }
 
@@ -118,14 +136,9 @@ fn Search.visit(edit self, take services: List<Service>) -> Position? {
 
   plan = try @checked(tidy)
   score = @choice.consider(Estimate.of(@choice.corridor, plan))
-  @remember(tidy, score)
+  @tally.count(score.overfill)
+  @scores[tidy] = score
   Position { services, score }
-}
-
-fn Search.remember(edit self, take services: List<Service>, score: Score) {
-  if score.overfill.at_best() > 0 { @is_crowded = true }
-  @effort += if score.overfill is :known(_) { 3 } else { 1 }
-  @scores[services] = score
 }
 
 fn Search.checked(self, services: [Service]) -> Plan? {
@@ -139,16 +152,17 @@ fn Search.step(edit self, from: Position, move: Move) -> Position? {
 }
 
 // Returns the position with its overfill worked out, if that could change how it ranks.
-fn Search.with_overfill(edit self, take position: Position, rules: Rules) -> Position {
+fn Search.with_overfill(edit self, take position: Position, ranking: Ranking) -> Position {
   claim has_same_terms(@choice, old @choice)
   claim before OldModule.segment_loads(_, _, _) { old @choice.capacity() is not none }
 
   if position.score.overfill is not :pending { return position }
-  if rules is :strict and position.score.is_refused { return position }
+  if ranking is :strict and position.score.is_refused { return position }
 
   plan = @checked(tidied(position.services)) else panic("a position is a plan")
   position.score.overfill = @choice.overfill_of(plan)
-  @remember(plan.services, position.score)
+  @tally.count(position.score.overfill)
+  @scores[plan.services] = position.score
   position
 }
 
@@ -157,7 +171,7 @@ fn Search.descend(
   edit self,
   take position: Position,
   take moves: List<Move>,
-  rules: Rules = :strict,
+  ranking: Ranking = :strict,
 ) -> Position {
   claim has_same_terms(@choice, old @choice)
   claim before OldModule.segment_loads(_, _, _) { old @choice.capacity() is not none }
@@ -165,7 +179,7 @@ fn Search.descend(
   loop {
     invariant has_same_terms(@choice, old @choice)
 
-    position = @with_overfill(position, rules)
+    position = @with_overfill(position, ranking)
     before = position.score
     @rng.shuffle(edit moves)
     for move in moves {
@@ -173,9 +187,9 @@ fn Search.descend(
 
       // Loads are slow, so they're only worked out for a move that would help if the plan fit.
       // Until some plan is overfull, once for each round of moves is enough.
-      if @step(position, move) is some(hopeful) and rules.prefers(hopeful.score, position.score) {
-        next = if @is_crowded { @with_overfill(hopeful, rules) } else { hopeful }
-        if rules.prefers(next.score, position.score) { position = next }
+      if @step(position, move) is some(hopeful) and ranking.prefers(hopeful.score, position.score) {
+        next = if @tally.has_seen_overfill { @with_overfill(hopeful, ranking) } else { hopeful }
+        if ranking.prefers(next.score, position.score) { position = next }
       }
     }
 
@@ -183,8 +197,8 @@ fn Search.descend(
   }
 }
 
-// Returns the adopted plan, unless that's still the old one.
-fn Search.new_plan(self) -> Position? {
+// Returns none while the adopted plan is still the old one.
+fn Search.adopted_position(self) -> Position? {
   if @choice.adopted == @choice.baseline { return none }
 
   services = @choice.adopted.plan.services
@@ -192,7 +206,7 @@ fn Search.new_plan(self) -> Position? {
 }
 
 // Under a tight limit, a strict descent gives up any saving to get back within it, and so tends to
-// end near the old plan. This descends with soft rules instead, and hardens them by degrees.
+// end near the old plan. This descends with a soft ranking instead, and hardens them by degrees.
 fn Search.tighten(edit self, take position: Position, moves: [Move]) -> Position {
   claim has_same_terms(@choice, old @choice)
   claim before OldModule.segment_loads(_, _, _) { old @choice.capacity() is not none }
@@ -208,6 +222,9 @@ fn Search.tighten(edit self, take position: Position, moves: [Move]) -> Position
 
     prices = Prices { excess: hardness * excess, overfill: hardness * overfill }
     position = @descend(position, moves, :soft(prices))
+
+    // Overfill needn't reach 0, since there may be no plan that fits, and an overfull one can still
+    // be adopted. Its price only keeps the descent from heading for fast plans that are fuller.
     if position.score.excess == 0 { break }
     hardness *= 3.0
   }
