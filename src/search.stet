@@ -16,8 +16,14 @@ const seed = 1
 // Every plan is tried if there are no more than this.
 const few_plans = 50_000
 
+// A descent could undo a single move at once, so a shake tries at least this many.
+const least_shake = 2
+
 type Search {
   choice: Choice,
+  skippable: List<Size>,
+  simple_moves: List<Move>,
+  all_moves: List<Move>,              // the simple moves and the trades
   scores: Map<List<Service>, Score>,  // of each plan that has been estimated
   rng: random.Rng,
   tally: Tally,
@@ -78,52 +84,96 @@ pub fn improve(take choice: Choice, restarts: Size) -> Choice {
       and Search.tighten.calls.size <= restarts
   }
 
-  start = copy choice.adopted.plan
-  skippable = skippable_stations(start.station_count, choice.required)
-  simple = simple_moves(start.services.size, skippable, start.fleet)
-  every_move = simple + trades(start.services.size, skippable)
-  has_seen_overfill = choice.crowding is some(loads) and loads.baseline.overfill(loads.capacity) > 0
-  var search = Search { choice, scores: Map(), rng: random.new(seed), tally: Tally { has_seen_overfill } }
-  var best = search.visit(with_stops(start.services, search.choice.required))
-    else panic("adding stops to a plan and tidying it leaves a plan")
-  best = search.descend(search.descend(best, simple), every_move)
+  var search = Search.new(choice)
+  best = search.restart_strictly(restarts)
 
-  for _ in 0..restarts {
-    invariant has_same_terms(search.choice, old choice)
-
-    found = search.descend(search.shake(best, simple, simple.size), simple)
-
-    // There are many more trades than simple moves, so they're only tried on a new best plan.
-    if found.score.beats(best.score) { best = search.descend(found, every_move) }
-  }
-
-  // The best plan may have only bad neighbors, so that no descent leads to it.
-  if every_plan(start.services.size, start.station_count, skippable, start.fleet, few_plans)
-      is some(plans) {
-    for services in plans {
-      invariant has_same_terms(search.choice, old choice)
-
-      _ = search.visit(services)
-    }
-
-    return take search.choice
-  }
-
-  // These restarts cost more, so they stop in time to keep the run under twice as long.
-  most_effort = search.tally.effort * 5 / 3
-  for _ in 0..restarts {
-    invariant has_same_terms(search.choice, old choice)
-
-    if search.tally.effort >= most_effort { break }
-    shaken = search.shake(best, simple, 2 + simple.size / 5)
-    end = search.descend(search.tighten(shaken, simple), simple)
-
-    // A soft descent may pass the best plan on its way, and not come back to it.
-    found = search.adopted_position() else end
-    if found.score.beats(best.score) { best = search.descend(found, every_move) }
+  // The best plan of all may have only bad neighbors, so that no strict descent leads to it.
+  if search.plans_if_few() is some(plans) {
+    search.visit_each(plans)
+  } else {
+    search.restart_softly(best, restarts)
   }
 
   take search.choice
+}
+
+fn Search.new(take choice: Choice) -> Search {
+  start = choice.adopted.plan
+  skippable = skippable_stations(start.station_count, choice.required)
+  simple = simple_moves(start.services.size, skippable, start.fleet)
+  all_moves = simple + trades(start.services.size, skippable)
+  is_overfull = choice.crowding is some(loads) and loads.baseline.overfill(loads.capacity) > 0
+  Search {
+    choice,
+    skippable,
+    simple_moves: simple,
+    all_moves,
+    scores: Map(),
+    rng: random.new(seed),
+    tally: Tally { has_seen_overfill: is_overfull },
+  }
+}
+
+// Descends from the old plan, and then from each shake of the best position, which it returns.
+fn Search.restart_strictly(edit self, restarts: Size) -> Position {
+  claim has_same_terms(@choice, old @choice)
+
+  start = @visit(with_stops(@choice.adopted.plan.services, @choice.required))
+    else panic("adding stops to a plan and tidying it leaves a plan")
+  var best = @descend(@descend(start, @simple_moves), @all_moves)
+  for _ in 0..restarts {
+    invariant has_same_terms(@choice, old @choice)
+
+    shaken = @shake(best, @simple_moves.size)
+    @keep_better(edit best, @descend(shaken, @simple_moves))
+  }
+
+  best
+}
+
+fn Search.plans_if_few(self) -> List<List<Service>>? {
+  plan = @choice.baseline.plan
+  every_plan(plan.services.size, plan.station_count, @skippable, plan.fleet, few_plans)
+}
+
+fn Search.visit_each(edit self, plans: [List<Service>]) {
+  claim has_same_terms(@choice, old @choice)
+
+  for services in plans {
+    invariant has_same_terms(@choice, old @choice)
+
+    _ = @visit(services)
+  }
+}
+
+// Restarts some more, with descents that may go beyond the limit on their way.
+fn Search.restart_softly(edit self, take best: Position, restarts: Size) {
+  claim has_same_terms(@choice, old @choice)
+
+  // These restarts cost more, so they stop once they've added two thirds to the work so far. That
+  // keeps the run under twice as long.
+  most_effort = @tally.effort + @tally.effort * 2 / 3
+
+  // A soft descent can leave the best plan's neighborhood by itself, so its shake is only about a
+  // fifth as long as a strict one's.
+  most_shake = least_shake + @simple_moves.size / 5
+  for _ in 0..restarts {
+    invariant has_same_terms(@choice, old @choice)
+
+    if @tally.effort >= most_effort { break }
+    shaken = @shake(best, most_shake)
+    end = @descend(@tighten(shaken), @simple_moves)
+
+    // A soft descent may pass the best plan on its way, and not come back to it.
+    @keep_better(edit best, @adopted_position() else end)
+  }
+}
+
+// There are many more trades than simple moves, so they're only tried on a new best position.
+fn Search.keep_better(edit self, edit best: Position, take found: Position) {
+  claim has_same_terms(@choice, old @choice)
+
+  if found.score.beats(best.score) { best = @descend(found, @all_moves) }
 }
 
 // Offers these services to the Choice. Returns none if they'd leave a trip impossible.
@@ -207,7 +257,7 @@ fn Search.adopted_position(self) -> Position? {
 
 // Under a tight limit, a strict descent gives up any saving to get back within it, and so tends to
 // end near the old plan. This descends with a soft ranking instead, and hardens them by degrees.
-fn Search.tighten(edit self, take position: Position, moves: [Move]) -> Position {
+fn Search.tighten(edit self, take position: Position) -> Position {
   claim has_same_terms(@choice, old @choice)
   claim before OldModule.segment_loads(_, _, _) { old @choice.capacity() is not none }
 
@@ -221,7 +271,7 @@ fn Search.tighten(edit self, take position: Position, moves: [Move]) -> Position
     invariant has_same_terms(@choice, old @choice)
 
     prices = Prices { excess: hardness * excess, overfill: hardness * overfill }
-    position = @descend(position, moves, :soft(prices))
+    position = @descend(position, @simple_moves, :soft(prices))
 
     // Overfill needn't reach 0, since there may be no plan that fits, and an overfull one can still
     // be adopted. Its price only keeps the descent from heading for fast plans that are fuller.
@@ -232,15 +282,15 @@ fn Search.tighten(edit self, take position: Position, moves: [Move]) -> Position
   position
 }
 
-// Makes from 2 to `most` random moves, whether or not they help.
-fn Search.shake(edit self, take position: Position, moves: [Move], most: Size) -> Position {
+// Makes up to `most` random moves, whether or not they help.
+fn Search.shake(edit self, take position: Position, most: Size) -> Position {
   claim has_same_terms(@choice, old @choice)
   claim before OldModule.segment_loads(_, _, _) { old @choice.capacity() is not none }
 
-  for _ in 0..@rng.between(2, most) {
+  for _ in 0..@rng.between(least_shake, most) {
     invariant has_same_terms(@choice, old @choice)
 
-    move = moves[@rng.below(moves.size)]
+    move = @simple_moves[@rng.below(@simple_moves.size)]
     if @step(position, move) is some(next) { position = next }
   }
 
