@@ -5,13 +5,21 @@ import ./journeys { Journey, changed_journeys }
 import ./load_table { Capacity, RoundedLoad, LoadTable, Riders, carries_at_most }
 import ./plan { Plan, Service }
 
+table Age  | label: Str {
+  old_plan | "Old"
+  new_plan | "New"
+}
+
+// A plan that the report shows. `figures` holds the plan itself, as well as its loads.
+data ShownPlan { age: Age, figures: LoadTable }
+
 pub fn render(choice: Choice) -> Text {
   // Each table of loads is for the plan that it names.
   claim before LoadTable.of(corridor, _) { corridor == choice.corridor }
   claim before loads(age, figures, names, _) {
     names == choice.corridor.stations.names
-      and ((age == "Old" and figures.plan == choice.baseline.plan)
-        or (age == "New" and figures.plan == choice.adopted.plan))
+      and ((age == :old_plan and figures.plan == choice.baseline.plan)
+        or (age == :new_plan and figures.plan == choice.adopted.plan))
   }
 
   // With a capacity, the tables have the very figures that the plan was chosen by, and so does the
@@ -19,7 +27,7 @@ pub fn render(choice: Choice) -> Text {
   claim before loads(age, figures, _, capacity) {
     capacity == choice.capacity()
       and if choice.crowding is some(crowding) {
-        figures == if age == "Old" { crowding.baseline } else { crowding.adopted }
+        figures == if age == :old_plan { crowding.baseline } else { crowding.adopted }
       }
   }
 
@@ -40,7 +48,7 @@ pub fn render(choice: Choice) -> Text {
 
   // Neither plan goes without its loads.
   claim if succeeds {
-    has_loads("Old") and (choice.adopted == choice.baseline or has_loads("New"))
+    has_loads(:old_plan) and (choice.adopted == choice.baseline or has_loads(:new_plan))
   }
 
   // A new plan has both tables of journeys, and they leave out none that loses or gains.
@@ -54,29 +62,16 @@ pub fn render(choice: Choice) -> Text {
   // There is no third, in which a journey could be listed again.
   claim journey_table.calls.size <= 2
 
-  names = choice.corridor.stations.names
-  tables = load_tables(choice)
-  var sections: List<Text> = [summary(choice), patterns(choice)]
-  if choice.crowding is some(crowding) {
-    sections[0].add(fit_line(crowding.adopted, crowding.capacity))
-    sections.push(fullest_buses(tables, names, crowding.capacity))
-  }
-
-  if not choice.required.is_empty() {
-    sections[0].add(stops_line(choice.required, choice.baseline.plan, names))
-  }
-
-  for (age, figures) in tables { sections.push(loads(age, figures, names, choice.capacity())) }
-  if choice.adopted != choice.baseline {
-    changed = changed_journeys(choice)
-    sections.push(journey_table("lose", changed.filter(journey => journey.change() > 0), names))
-    sections.push(journey_table("gain", changed.filter(journey => journey.change() < 0), names))
+  sections = if choice.adopted == choice.baseline {
+    sections_for_old_plan(choice)
+  } else {
+    sections_for_new_plan(choice)
   }
 
   sections.join("\n")
 }
 
-spec fn has_loads(age: Str) -> Bool {
+spec fn has_loads(age: Age) -> Bool {
   any loads(named, _, _, _) returned _ { named == age }
 }
 
@@ -84,36 +79,60 @@ spec fn is_tabled(verb: Str, journeys: [Journey]) -> Bool {
   any journey_table(title, listed, _) returned _ { title == verb and listed == journeys }
 }
 
-// Returns the old plan, and the new one if there is one.
-fn plans(choice: Choice) -> List<(Text, Plan)> {
-  var named: List<(Text, Plan)> = [("Old", choice.baseline.plan)]
-  if choice.adopted != choice.baseline { named.push(("New", choice.adopted.plan)) }
-  named
+fn sections_for_old_plan(choice: Choice) -> List<Text> {
+  var sections: List<Text> = [opening(why_old_plan_stays(choice), choice)]
+  sections.append(plan_tables([ShownPlan.of(choice, :old_plan)], choice))
+  sections
 }
 
-fn load_tables(choice: Choice) -> List<(Text, LoadTable)> {
-  old_loads = choice.crowding?.baseline else LoadTable.of(choice.corridor, choice.baseline.plan)
-  if choice.adopted == choice.baseline { return [("Old", old_loads)] }
-
-  new_loads = choice.crowding?.adopted else LoadTable.of(choice.corridor, choice.adopted.plan)
-  [("Old", old_loads), ("New", new_loads)]
+fn sections_for_new_plan(choice: Choice) -> List<Text> {
+  names = choice.corridor.stations.names
+  plans = [ShownPlan.of(choice, :old_plan), ShownPlan.of(choice, :new_plan)]
+  changed = changed_journeys(choice)
+  var sections: List<Text> = [opening(what_new_plan_saves(choice), choice)]
+  sections.append(plan_tables(plans, choice))
+  sections.push(journey_table("lose", changed.filter(journey => journey.change() > 0), names))
+  sections.push(journey_table("gain", changed.filter(journey => journey.change() < 0), names))
+  sections
 }
 
-fn summary(choice: Choice) -> Text {
+// With a capacity, the Choice already has the plan's loads.
+fn ShownPlan.of(choice: Choice, age: Age) -> ShownPlan {
+  figures = match age {
+    :old_plan => choice.crowding?.baseline else LoadTable.of(choice.corridor, choice.baseline.plan)
+    :new_plan => choice.crowding?.adopted else LoadTable.of(choice.corridor, choice.adopted.plan)
+  }
+
+  ShownPlan { age, figures }
+}
+
+// Returns the report's first paragraph, which begins with the lines on the outcome.
+fn opening(take outcome: Text, choice: Choice) -> Text {
+  var lines: List<Text> = [outcome]
+  if choice.crowding is some(crowding) { lines.push(fit_line(crowding.adopted, crowding.capacity)) }
+  if not choice.required.is_empty() {
+    lines.push(stops_line(choice.required, choice.baseline.plan, choice.corridor.stations.names))
+  }
+
+  lines.join("")
+}
+
+fn why_old_plan_stays(choice: Choice) -> Text {
+  reason = if not choice.required.is_empty() {
+    "no better plan was found that makes the required stops"
+  } else if choice.capacity() is none {
+    "no plan was found that saves time within the limit"
+  } else {
+    "no better plan was found for this limit and capacity"
+  }
+
+  total = choice.baseline.total(choice.corridor.trips)
+  "The old plan stays: {reason}.\nAn hour's riders spend {hours(total)} hours waiting and riding.\n"
+}
+
+fn what_new_plan_saves(choice: Choice) -> Text {
   before = choice.baseline.total(choice.corridor.trips)
   after = choice.adopted.total(choice.corridor.trips)
-  if choice.adopted == choice.baseline {
-    reason = if not choice.required.is_empty() {
-      "no better plan was found that makes the required stops"
-    } else if choice.capacity() is none {
-      "no plan was found that saves time within the limit"
-    } else {
-      "no better plan was found for this limit and capacity"
-    }
-
-    return "The old plan stays: {reason}.\n"
-      + "An hour's riders spend {hours(before)} hours waiting and riding.\n"
-  }
 
   // With no riders both totals are 0, and a plan may still be adopted for its stops.
   percent: Text = if after == before { "0.0" } else { tenths(100 * (before - after), before) }
@@ -140,32 +159,43 @@ fn stops_line(required: [Size], old_plan: Plan, names: [Text]) -> Text {
   "Required stops: {listed.join(", ")}.\n"
 }
 
-fn patterns(choice: Choice) -> Text {
+fn plan_tables(plans: [ShownPlan], choice: Choice) -> List<Text> {
+  names = choice.corridor.stations.names
+  var tables: List<Text> = [patterns(plans, names)]
+  if choice.capacity() is some(capacity) { tables.push(fullest_buses(plans, names, capacity)) }
+  for shown in plans {
+    tables.push(loads(shown.age, shown.figures, names, choice.capacity()))
+  }
+
+  tables
+}
+
+fn patterns(plans: [ShownPlan], names: [Text]) -> Text {
   var heading: List<Text> = [""], services = List<Service>()
-  for (age, plan) in plans(choice) {
-    for number, service in plan.services {
-      heading.push("{age} {service_name(number)}")
+  for shown in plans {
+    for number, service in shown.figures.plan.services {
+      heading.push("{shown.age.label} {service_name(number)}")
       services.push(service)
     }
   }
 
   var rows: List<List<Text>> = [heading, row("Buses", services.map(service => "{service.buses}"))]
-  for station, name in choice.corridor.stations.names {
+  for station, name in names {
     rows.push(row(name, services.map(service => stop_mark(service, station))))
   }
 
   section("Stopping patterns", rows, text_columns: 1)
 }
 
-fn fullest_buses(tables: [(Text, LoadTable)], names: [Text], capacity: Capacity) -> Text {
+fn fullest_buses(plans: [ShownPlan], names: [Text], capacity: Capacity) -> Text {
   segments = segment_names(names)
   var rows: List<List<Text>> = [["Service", "Segment", "Per bus", "Buses", "Needed"]]
-  for (age, figures) in tables {
-    for column in figures.columns {
+  for shown in plans {
+    for column in shown.figures.columns {
       at = column.fullest_row()
       per_bus = column.loads[at].per_bus
       rows.push([
-        "{age} {service_name(column.service)}",
+        "{shown.age.label} {service_name(column.service)}",
         segments[at],
         per_bus_cell(per_bus, capacity),
         "{column.buses}",
@@ -177,7 +207,7 @@ fn fullest_buses(tables: [(Text, LoadTable)], names: [Text], capacity: Capacity)
   section("Fullest buses", rows, text_columns: 2)
 }
 
-fn loads(age: Str, figures: LoadTable, names: [Text], capacity: Capacity?) -> Text {
+fn loads(age: Age, figures: LoadTable, names: [Text], capacity: Capacity?) -> Text {
   var heading: List<Text> = ["Segment"]
   for column in figures.columns { heading.extend([service_name(column.service), "per bus"]) }
 
@@ -187,7 +217,7 @@ fn loads(age: Str, figures: LoadTable, names: [Text], capacity: Capacity?) -> Te
     rows.push(row(segment, cells))
   }
 
-  section("{age} plan's segment loads, in riders an hour", rows, text_columns: 1)
+  section("{age.label} plan's segment loads, in riders an hour", rows, text_columns: 1)
 }
 
 // Names the rows of a load table, out and then back.
