@@ -4,9 +4,10 @@
 // or else searches some more with a softer limit.
 import random
 import ./choice { Choice, has_same_terms }
-import ./estimate { Estimate }
+import ./corridor { Trips }
+import ./estimate { Estimate, is_road_of }
 import ./moves { Move, every_plan, simple_moves, skippable_stations, tidied, trades, with_stops }
-import ./old_module { OldModule }
+import ./old_module { OldModule, Road }
 import ./plan { Plan, Service }
 import ./score { Overfill, Score }
 
@@ -75,8 +76,8 @@ pub fn improve(take choice: Choice, restarts: Size) -> Choice {
   claim if succeeds { has_same_terms(result, old choice) }
   claim before Estimate.of(corridor, _) { corridor == (old choice).corridor }
 
-  // With no capacity, it spends no time on loads.
-  claim before OldModule.segment_loads(_, _, _) { (old choice).capacity() is not none }
+  // Its loads are that corridor's too, and with no capacity, it spends no time on them.
+  claim before OldModule.segment_loads(road, trips, _) { wants_loads(old choice, road, trips) }
 
   // It restarts as often as it's asked to, and at most as often again with a softer limit.
   claim if succeeds {
@@ -95,6 +96,12 @@ pub fn improve(take choice: Choice, restarts: Size) -> Choice {
   }
 
   take search.choice
+}
+
+spec fn wants_loads(choice: Choice, road: Road, trips: Trips) -> Bool {
+  choice.capacity() is not none
+    and is_road_of(road, choice.corridor)
+    and trips == choice.corridor.trips
 }
 
 fn Search.new(take choice: Choice) -> Search {
@@ -179,7 +186,7 @@ fn Search.keep_better(edit self, edit best: Position, take found: Position) {
 // Offers these services to the Choice. Returns none if they'd leave a trip impossible.
 fn Search.visit(edit self, take services: List<Service>) -> Position? {
   claim has_same_terms(@choice, old @choice)
-  claim before OldModule.segment_loads(_, _, _) { old @choice.capacity() is not none }
+  claim before OldModule.segment_loads(road, trips, _) { wants_loads(old @choice, road, trips) }
 
   tidy = tidied(services)
   if @scores.get(tidy) is some(score) { return Position { services, score } }
@@ -204,7 +211,7 @@ fn Search.step(edit self, from: Position, move: Move) -> Position? {
 // Returns the position with its overfill worked out, if that could change how it ranks.
 fn Search.with_overfill(edit self, take position: Position, ranking: Ranking) -> Position {
   claim has_same_terms(@choice, old @choice)
-  claim before OldModule.segment_loads(_, _, _) { old @choice.capacity() is not none }
+  claim before OldModule.segment_loads(road, trips, _) { wants_loads(old @choice, road, trips) }
 
   if position.score.overfill is not :pending { return position }
   if ranking is :strict and position.score.is_refused { return position }
@@ -224,7 +231,7 @@ fn Search.descend(
   ranking: Ranking = :strict,
 ) -> Position {
   claim has_same_terms(@choice, old @choice)
-  claim before OldModule.segment_loads(_, _, _) { old @choice.capacity() is not none }
+  claim before OldModule.segment_loads(road, trips, _) { wants_loads(old @choice, road, trips) }
 
   loop {
     invariant has_same_terms(@choice, old @choice)
@@ -259,7 +266,7 @@ fn Search.adopted_position(self) -> Position? {
 // end near the old plan. This descends with a soft ranking instead, and hardens them by degrees.
 fn Search.tighten(edit self, take position: Position) -> Position {
   claim has_same_terms(@choice, old @choice)
-  claim before OldModule.segment_loads(_, _, _) { old @choice.capacity() is not none }
+  claim before OldModule.segment_loads(road, trips, _) { wants_loads(old @choice, road, trips) }
 
   // These did best in trials. At first, a second of excess costs a second for the riders of 2 to 16
   // average journeys, and a busload of overfill costs every rider 10 to 80 seconds.
@@ -285,7 +292,7 @@ fn Search.tighten(edit self, take position: Position) -> Position {
 // Makes up to `most` random moves, whether or not they help.
 fn Search.shake(edit self, take position: Position, most: Size) -> Position {
   claim has_same_terms(@choice, old @choice)
-  claim before OldModule.segment_loads(_, _, _) { old @choice.capacity() is not none }
+  claim before OldModule.segment_loads(road, trips, _) { wants_loads(old @choice, road, trips) }
 
   for _ in 0..@rng.between(least_shake, most) {
     invariant has_same_terms(@choice, old @choice)
