@@ -288,15 +288,19 @@ pub fn Comparison.total(self, trips: Trips) -> i128 {
 }
 
 // This takes a function, since Times and Changes are tables of different types.
-fn total_by_rider(trips: Trips, time_of: pure fn(Int, Int) -> Int) -> i128 {
-  claim result == range_list(0, trips.size).sum(from => {
-    range_list(0, trips[from].size).sum(to => Int(trips[from][to]) * time_of(from, to))
-  })
-
+inline fn total_by_rider(trips: Trips, time_of: pure fn(Int, Int) -> Int) -> i128 {
   var total: i128 = 0
   for from, row in trips {
+    invariant total == range_list(0, from).sum(done => {
+      range_list(0, trips[done].size).sum(to => Int(trips[done][to]) * time_of(done, to))
+    })
+
     var from_here: i128 = 0
-    for to, riders in row { from_here += i128(riders) * time_of(from, to) }
+    for to, riders in row {
+      invariant from_here == range_list(0, to).sum(done => Int(row[done]) * time_of(from, done))
+
+      from_here += i128(riders) * time_of(from, to)
+    }
 
     total += from_here
   }
