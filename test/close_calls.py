@@ -9,7 +9,7 @@ import random
 import sys
 
 sys.dont_write_bytecode = True
-from read_back import checked_plans, exact_changes
+from read_back import Request, checked_plans, exact_changes
 from express_plan import Road, Service  # read_back has put legacy/ on the path.
 
 CASES = 20
@@ -48,11 +48,11 @@ for _ in range(CASES):
     short = rng.randint(100, 3000)
     balance = short * changes[0, 1] / -changes[0, 2]
     for long in (math.floor(balance), math.ceil(balance)):
-        checked_plans(road, trips(short, long), local + express, [(2, express)], limit=600, restarts=0)
+        checked_plans(Request(road, trips(short, long), local + express, [(2, express)], limit=600, restarts=0))
 
 # Each bus that's moved saves time, so as many are moved as the limit allows, and no more.
 for is_over in [True, False] * CASES:
     road, local, express, moved, limit = draw_near_limit(is_over)
-    old_plan, new_plan = checked_plans(road, trips(0, 900), local + express, [(2, express)], limit, restarts=0)
+    old_plan, new_plan = checked_plans(Request(road, trips(0, 900), local + express, [(2, express)], limit, restarts=0))
     allowed = moved - 1 if is_over else moved
     assert (new_plan or old_plan) == plan(local - allowed, express + allowed)

@@ -8,7 +8,7 @@ import random
 import sys
 
 sys.dont_write_bytecode = True
-from read_back import check_loads, checked_plans, pairs, run
+from read_back import Request, check_loads, checked_plans, pairs, read_report, run
 from express_plan import Road, busiest_stations_plan  # read_back has put legacy/ on the path.
 from test_express_plan import frequency, riders_on_board
 
@@ -42,16 +42,16 @@ def draw_with_half(is_per_bus):
 
 for is_per_bus in [True, False] * CASES:
     case, load = draw_with_half(is_per_bus)
-    checked_plans(*case, limit=60, restarts=0, capacity=rng.choice([None, int(load)]))
+    checked_plans(Request(*case, limit=60, restarts=0, capacity=rng.choice([None, int(load)])))
 
 # These loads have more digits than a float does. With billions of riders, keeping times to the
 # millisecond shows in the total hours, so only the loads are read back.
 for _ in range(CASES):
     case = draw(lambda: rng.randint(1, MOST), lambda: rng.randint(1, MOST), lambda: rng.randint(1, 3))
-    road, trips, fleet, expresses = case
-    _, _, old_loads, *_ = run(*case, limit=0, restarts=0, capacity=None, required=()).split("\n\n")
-    check_loads(old_loads, "Old", road, trips, busiest_stations_plan(trips, fleet, expresses))
+    request = Request(*case, limit=0, restarts=0)
+    old_plan = busiest_stations_plan(request.trips, request.fleet, request.expresses)
+    check_loads(request, read_report(request, run(request)).loads["Old"], "Old", old_plan)
 
 # The express's wait is longer than the local's stop by a ten-millionth of a second, so riders take both.
 road = Road([300_000_000, 300_000_000], dwell=60, layover=1)
-checked_plans(road, [[0, 0, 1000], [0, 0, 0], [0, 0, 0]], 20_000_000, [(2, 10_000_000)], limit=0, restarts=0)
+checked_plans(Request(road, [[0, 0, 1000], [0, 0, 0], [0, 0, 0]], 20_000_000, [(2, 10_000_000)], limit=0, restarts=0))

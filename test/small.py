@@ -5,7 +5,7 @@ import random
 import sys
 
 sys.dont_write_bytecode = True
-from read_back import checked_plans, pairs, skips
+from read_back import Request, checked_plans, pairs, skips
 from express_plan import Road  # read_back has put legacy/ on the path.
 
 rng, stops_rng = random.Random(1), random.Random(2)
@@ -19,12 +19,12 @@ for capacity in [1, 10, 25, 50, 100] * 12:
 
     expresses = [(rng.randint(2, count), rng.choice([0, 1, 8, 25])) for _ in range(rng.randint(1, 3))]
     fleet = rng.randint(1, 30) + sum(buses for _, buses in expresses)
-    limit = rng.choice([0, 30, 100_000])
-    plans.append(checked_plans(road, trips, fleet, expresses, limit, restarts=3))
-    crowded_plans.append(checked_plans(road, trips, fleet, expresses, limit, restarts=3, capacity=capacity))
+    request = Request(road, trips, fleet, expresses, limit=rng.choice([0, 30, 100_000]), restarts=3)
+    plans.append(checked_plans(request))
+    crowded_plans.append(checked_plans(request._replace(capacity=capacity)))
 
     required = stops_rng.choices(range(count), k=stops_rng.randint(1, 3))
-    old, new = checked_plans(road, trips, fleet, expresses, limit, 3, stops_rng.choice([None, capacity]), required)
+    old, new = checked_plans(request._replace(capacity=stops_rng.choice([None, capacity]), required=required))
     stop_outcomes.add((any(skips(old, station) for station in required), new is None))
 
 
@@ -42,9 +42,10 @@ assert len(stop_outcomes) == 4
 
 # Here three expresses can carry every trip between them, and the local loses all of its buses.
 trips = [[0, 900, 300, 0, 0], [0, 0, 100, 900, 100], [0] * 5, [0, 0, 0, 0, 300], [0] * 5]
-_, new_plan = checked_plans(Road([100] * 4, 60, 100), trips, 30, [(4, 0)] * 3, limit=100_000, restarts=20)
+_, new_plan = checked_plans(Request(Road([100] * 4, 60, 100), trips, 30, [(4, 0)] * 3, limit=100_000, restarts=20))
 assert new_plan[0].buses == 0
 
 # With no riders every plan ties, so the required stop decides.
-_, new_plan = checked_plans(Road([100] * 3, 60, 100), [[0] * 4] * 4, 9, [(2, 4)], 600, restarts=3, required=[1])
+trips = [[0] * 4] * 4
+_, new_plan = checked_plans(Request(Road([100] * 3, 60, 100), trips, 9, [(2, 4)], limit=600, restarts=3, required=[1]))
 assert new_plan is not None
