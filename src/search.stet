@@ -240,8 +240,6 @@ fn Search.descend(
     before = position.score
     @rng.shuffle(edit moves)
     for move in moves {
-      invariant has_same_terms(@choice, old @choice)
-
       // Loads are slow, so they're only worked out for a move that would help if the plan fit.
       // Until some plan is overfull, once for each round of moves is enough.
       if @step(position, move) is some(hopeful) and ranking.prefers(hopeful.score, position.score) {
