@@ -130,6 +130,11 @@ fn all_plans(like: [Service]) -> List<List<Service>> {
   plans.filter(services => carries_every_trip(services))
 }
 
+// Four stations have four patterns. While the local keeps one of four buses, it runs alone, with
+// one express in 4 * 3 ways or with two in 6 * 3. In 10 more, an express that stops everywhere
+// replaces it.
+expect all_plans([service("xxxx", 2), service("x..x", 1), service("xx.x", 1)]).size == 41
+
 // Returns each plan that differs by a stop, by a stop moved to another station or by a bus.
 fn neighbors(services: [Service]) -> List<List<Service>> {
   var found = List<List<Service>>()
